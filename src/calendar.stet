@@ -1,0 +1,53 @@
+// Stretches of time, and the Finnish clock by which contracts and logs are written.
+import time { Date }
+import tzdata
+import zone
+
+const finland = tzdata.load("Europe/Helsinki") else panic("the tz database has Helsinki")
+
+// The time from `start` up to, but not including, `end`.
+pub data Period { start: Moment, end: Moment } where start < end, "has to end after it starts"
+
+pub fn Period.between(start: Moment, end: Moment) -> Period? {
+  if start < end { Period { start, end } } else { none }
+}
+
+pub fn Period.contains(self, other: Period) -> Bool { @start <= other.start and other.end <= @end }
+
+// Returns these Finnish days, including all of the last one, or none if they're out of order.
+pub fn whole_days(first: Date, last: Date) -> Period? {
+  end = match last.plus_days(1) {
+    some(next) => finland.start_of_day(next)
+    // Perpetual licenses are often entered as ending on 9999-12-31, which has no next date.
+    none => finland.start_of_day(last) + 24h
+  }
+
+  Period.between(finland.start_of_day(first), end)
+}
+
+pub table TimeProblem | message: Str {
+  malformed           | "isn't a date and time such as 2027-01-31 21:00"
+  ambiguous           | "came twice as the clocks went back, so add +03:00 (first) or +02:00 (second)"
+  skipped             | "never came, as the clocks went forward"
+}
+
+// Reads an ISO 8601 date and time. One without an offset is Finnish time.
+pub fn parse_time(text: Str) -> Moment {
+  // A date by itself would be read as midnight, which would be a guess.
+  if not text.has(':') { fail TimeProblem.malformed }
+  parsed = zone.parse_iso8601(text) else fail TimeProblem.malformed
+  match parsed.moment_in(finland) {
+    :unique(moment) => moment
+    :ambiguous(_, _) => fail TimeProblem.ambiguous
+    :skipped(_, _) => fail TimeProblem.skipped
+  }
+}
+
+// Writes a moment in Finnish time. It has seconds if they aren't zero, and an offset if the clocks
+// showed that time twice.
+pub fn format_time(moment: Moment) -> Text {
+  local = finland.to_local(moment)
+  seconds = if local.time.second == 0 { "" } else { ":%S" }
+  offset = if finland.to_moment(local) is :ambiguous(_, _) { "%:z" } else { "" }
+  finland.format("%F %H:%M{seconds}{offset}", moment)
+}

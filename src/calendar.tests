@@ -1,0 +1,37 @@
+fn utc(text: Str) -> Moment { time.parse(text) else panic("a test's time is valid") }
+fn day(text: Str) -> Date { Date.parse(text) else panic("a test's date is valid") }
+
+test "days run from midnight to midnight in Finland, in winter and in summer" {
+  expect whole_days(day("2027-01-01"), day("2027-06-30"))
+    == Period { start: utc("2026-12-31T22:00:00Z"), end: utc("2027-06-30T21:00:00Z") }
+}
+
+test "one day is a period, even the last of the calendar, but days out of order aren't" {
+  expect whole_days(day("2027-10-31"), day("2027-10-31")) is some(long)
+    and long.end - long.start == 25h
+  expect whole_days(day("9999-12-31"), day("9999-12-31")) is some(last)
+    and last.end - last.start == 24h
+  expect whole_days(day("2027-01-02"), day("2027-01-01")) is none
+}
+
+test "a time is Finnish unless it has an offset" {
+  expect parse_time("2027-01-31 21:00") == utc("2027-01-31T19:00:00Z")
+  expect parse_time("2027-07-31T21:00:30") == utc("2027-07-31T18:00:30Z")
+  expect parse_time("2027-07-31T21:00Z") == utc("2027-07-31T21:00:00Z")
+}
+
+test "a time that names no single moment is refused" {
+  expect parse_time(each("", "2027-01-31", "21:00", "2027-02-30 21:00")) fails :malformed
+  expect parse_time("2027-10-31 03:30") fails :ambiguous
+  expect parse_time("2027-03-28 03:30") fails :skipped
+}
+
+test "a time is written as it's read" {
+  text = each(
+    "2027-01-31 21:00",
+    "2027-07-31 21:00:30",
+    "2027-10-31 03:30+03:00",
+    "2027-10-31 03:30+02:00",
+  )
+  expect format_time(parse_time(text)) == text
+}

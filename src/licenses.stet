@@ -1,0 +1,22 @@
+// What a contract allows.
+import ./calendar { Period }
+import ./names { Name }
+
+// These apply to each episode separately.
+pub data Terms {
+  period: Period,
+  channels: List<Name>,
+  runs: Size,
+  simulcast: Simulcast = :per_channel,
+  simulcast_within: Duration = default_simulcast_within,
+  resume_within: Duration = default_resume_within,
+}
+
+// Whether simultaneous channels share one run, or each count by themselves.
+pub type Simulcast = one_run | per_channel
+
+// Channels that carry the same program rarely start it on the same second.
+pub const default_simulcast_within = 5m
+
+// How long a break may last before the rest of the program is an airing of its own.
+pub const default_resume_within = 3h

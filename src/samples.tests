@@ -1,0 +1,37 @@
+// Short ways for tests to write their data.
+import ./calendar { Period }
+import ./licenses { Terms }
+import ./names { Episode, Name }
+import ./transmissions { Transmission }
+
+pub fn name(text: Str) -> Name { Name.read(text) else panic("a test's name isn't blank") }
+
+pub fn episode(number: Str) -> Episode { Episode { series: name("Sorjonen"), name: name(number) } }
+
+// Tests give times as the distance from this one.
+pub fn at(offset: Duration) -> Moment {
+  (calendar.parse_time("2027-01-01 00:00") catch _ { panic("that's a time") }) + offset
+}
+
+pub fn period(start: Duration, end: Duration) -> Period {
+  Period { start: at(start), end: at(end) }
+}
+
+// Two runs on TV1 and TV2, within 1,000 hours.
+pub fn plain_terms() -> Terms {
+  Terms { period: period(0h, 1000h), channels: [name("TV1"), name("TV2")], runs: 2 }
+}
+
+// A transmission of episode 1.
+pub fn sent(channel: Str, start: Duration, length: Duration = 1h) -> Transmission {
+  Transmission {
+    reference: "{channel} at {start}",
+    episode: episode("1"),
+    channel: name(channel),
+    on_air: period(start, start + length),
+  }
+}
+
+pub fn cut_off(channel: Str, start: Duration, length: Duration = 20m) -> Transmission {
+  Transmission { ..sent(channel, start, length), is_interrupted: true }
+}

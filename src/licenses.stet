@@ -7,10 +7,16 @@ pub data Terms {
   period: Period,
   channels: List<Name>,
   runs: Size,
+  free_repeats: FreeRepeats = no_repeats,
   simulcast: Simulcast = :per_channel,
   simulcast_within: Duration = default_simulcast_within,
   resume_within: Duration = default_resume_within,
 }
+
+// Each run may be repeated `count` times, starting at most `window` after the run started.
+pub data FreeRepeats { count: Size, window: Duration }
+
+pub const no_repeats = FreeRepeats { count: 0, window: 0s }
 
 // Whether simultaneous channels share one run, or each count by themselves.
 pub type Simulcast = one_run | per_channel

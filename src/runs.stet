@@ -1,0 +1,61 @@
+// A run is one airing that the license pays for, and the free repeats that follow it.
+import ./airings { Airing }
+import ./licenses { Terms }
+import ./transmissions { Role, Transmission }
+
+// The first airing opened the run, and the others are its free repeats.
+pub type Run { pub readonly airings: List<Airing> } where airings.size > 0
+
+pub fn Run.new(take first: Transmission) -> Run { Run { airings: [Airing(first)] } }
+
+pub fn Run.first(self) -> read Transmission { @airings[0].first() }
+
+pub spec fn Run.copies_of(self, wanted: Transmission) -> Int {
+  @airings.sum(airing => airing.copies_of(wanted))
+}
+
+// Every repeat is measured from the airing that opened the run, and never from another repeat.
+pub spec fn Run.keeps_repeat_window(self, terms: Terms) -> Bool {
+  spec opening = @airings[0].transmissions[0].on_air
+  @airings.size - 1 <= terms.free_repeats.count and every i in 1..@airings.size {
+    spec start = @airings[i].transmissions[0].on_air.start
+    opening.end <= start and start - opening.start <= terms.free_repeats.window
+  }
+}
+
+pub spec fn Run.follows(self, terms: Terms) -> Bool {
+  @keeps_repeat_window(terms)
+    and every airing in @airings { airing.follows(terms) and airing.counts_channels(terms) }
+}
+
+pub fn Run.accepts(self, next: Transmission, role: Role, terms: Terms) -> Bool {
+  match role {
+    :resumed | :simulcast => @airings.any(airing => airing.accepts(next, role, terms))
+    :free_repeat => @has_free_repeat_at(next.on_air.start, terms)
+    :new_run => false
+  }
+}
+
+pub fn Run.add(edit self, take next: Transmission, role: Role, terms: Terms) {
+  require @accepts(next, role, terms)
+  claim every wanted: Transmission {
+    @copies_of(wanted) == (old self).copies_of(wanted) + if wanted == old next { 1 } else { 0 }
+  }
+
+  claim if (old self).follows(terms) { @follows(terms) }
+
+  match @airings.find_where(airing => airing.accepts(next, role, terms)) {
+    some(at) => @airings[at].add(next, role, terms)
+    none => @airings.push(Airing(next))
+  }
+}
+
+// A repeat can't start while the opening is still on. Otherwise a simultaneous channel that the
+// contract counts by itself would pass as a free repeat.
+fn Run.has_free_repeat_at(self, start: Moment, terms: Terms) -> Bool {
+  opening = @first().on_air
+  repeats_used = @airings.size - 1
+  repeats_used < terms.free_repeats.count
+    and start >= opening.end
+    and start - opening.start <= terms.free_repeats.window
+}

@@ -1,0 +1,83 @@
+// What one license has spent on one episode.
+import ./licenses { Terms }
+import ./names { Episode, Name }
+import ./runs { Run }
+import ./transmissions { Role, Transmission }
+
+pub type Account {
+  pub readonly license: Name,
+  pub readonly episode: Episode,
+  pub readonly terms: Terms,
+  pub readonly runs: List<Run> = [],
+}
+  claim @runs.size <= @terms.runs
+  claim every run in @runs { run.follows(@terms) }
+  claim every sent: Transmission {
+    if @runs.sum(run => run.copies_of(sent)) > 0 { is_covered(sent, @episode, @terms) }
+  }
+
+// Why a transmission is unlicensed, from the farthest miss to the nearest.
+pub table Reason | label: Str {
+  no_license     | "no license has this episode"
+  outside_dates  | "outside the license's dates"
+  wrong_channel  | "not a licensed channel"
+  no_runs_left   | "no runs left"
+}
+
+pub spec fn is_covered(sent: Transmission, episode: Episode, terms: Terms) -> Bool {
+  sent.episode.series.key == episode.series.key
+    and sent.episode.name.key == episode.name.key
+    and terms.period.start <= sent.on_air.start
+    and sent.on_air.end <= terms.period.end
+    and any channel in terms.channels { channel.key == sent.channel.key }
+}
+
+pub spec fn Account.copies_of(self, wanted: Transmission) -> Int {
+  @runs.sum(run => run.copies_of(wanted))
+}
+
+pub fn Account.new(take license: Name, take episode: Episode, take terms: Terms) -> Account {
+  Account { license, episode, terms }
+}
+
+pub fn Account.runs_left(self) -> Size {
+  claim result + @runs.size == @terms.runs
+
+  @terms.runs - @runs.size
+}
+
+// Returns why the license can't cover this transmission, however many runs it has left.
+pub fn Account.mismatch(self, sent: Transmission) -> Reason? {
+  claim (result is none) == is_covered(sent, @episode, @terms)
+
+  if not sent.episode.is_same(@episode) { return :no_license }
+  if not @terms.period.contains(sent.on_air) { return :outside_dates }
+  if not @terms.channels.any(channel => channel.is_same(sent.channel)) { return :wrong_channel }
+  none
+}
+
+pub fn Account.accepts(self, next: Transmission, role: Role) -> Bool {
+  claim if role is :new_run {
+    result == (is_covered(next, @episode, @terms) and @runs.size < @terms.runs)
+  }
+
+  if @mismatch(next) is not none { return false }
+  if role is :new_run { return @runs_left() > 0 }
+  @runs.any(run => run.accepts(next, role, @terms))
+}
+
+// Transmissions have to be added in the order that they started.
+pub fn Account.add(edit self, take next: Transmission, role: Role) {
+  require @accepts(next, role)
+  claim every wanted: Transmission {
+    @copies_of(wanted) == (old self).copies_of(wanted) + if wanted == old next { 1 } else { 0 }
+  }
+
+  claim @runs.size == old @runs.size + if role is :new_run { 1 } else { 0 }
+
+  // The earliest run goes first, since its repeat window is the first to close.
+  match @runs.find_where(run => run.accepts(next, role, @terms)) {
+    some(at) => @runs[at].add(next, role, @terms)
+    none => @runs.push(Run(next))
+  }
+}

@@ -68,7 +68,7 @@ pub fn Account.accepts(self, next: Transmission, role: Role) -> Bool {
 
 // Transmissions have to be added in the order that they started.
 pub fn Account.add(edit self, take next: Transmission, role: Role) {
-  require @accepts(next, role)
+  proved require @accepts(next, role)
   claim every wanted: Transmission {
     @copies_of(wanted) == (old self).copies_of(wanted) + if wanted == old next { 1 } else { 0 }
   }

@@ -58,7 +58,7 @@ pub fn Airing.accepts(self, next: Transmission, role: Role, terms: Terms) -> Boo
 }
 
 pub fn Airing.add(edit self, take next: Transmission, role: Role, terms: Terms) {
-  require @accepts(next, role, terms)
+  proved require @accepts(next, role, terms)
   claim @transmissions == old @transmissions + [old next]
   claim if (old self).follows(terms) { @follows(terms) }
   claim if (old self).counts_channels(terms) { @counts_channels(terms) }

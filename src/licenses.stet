@@ -2,6 +2,8 @@
 import ./calendar { Period }
 import ./names { Name }
 
+pub data License { id: Name, series: Name, episodes: List<Name>, terms: Terms }
+
 // These apply to each episode separately.
 pub data Terms {
   period: Period,

@@ -37,7 +37,7 @@ pub fn Run.accepts(self, next: Transmission, role: Role, terms: Terms) -> Bool {
 }
 
 pub fn Run.add(edit self, take next: Transmission, role: Role, terms: Terms) {
-  require @accepts(next, role, terms)
+  proved require @accepts(next, role, terms)
   claim every wanted: Transmission {
     @copies_of(wanted) == (old self).copies_of(wanted) + if wanted == old next { 1 } else { 0 }
   }

@@ -1,6 +1,6 @@
 // Short ways for tests to write their data.
 import ./calendar { Period }
-import ./licenses { Terms }
+import ./licenses { License, Terms }
 import ./names { Episode, Name }
 import ./transmissions { Transmission }
 
@@ -20,6 +20,11 @@ pub fn period(start: Duration, end: Duration) -> Period {
 // Two runs on TV1 and TV2, within 1,000 hours.
 pub fn plain_terms() -> Terms {
   Terms { period: period(0h, 1000h), channels: [name("TV1"), name("TV2")], runs: 2 }
+}
+
+// A license for episodes 1 and 2.
+pub fn license(id: Str, terms: Terms = plain_terms()) -> License {
+  License { id: name(id), series: name("Sorjonen"), episodes: [name("1"), name("2")], terms }
 }
 
 // A transmission of episode 1.

@@ -1,0 +1,165 @@
+// Folds transmissions into the runs of each license. This is where a user of the library starts.
+import ./accounts { Account, Reason }
+import ./calendar
+import ./licenses { License }
+import ./names { Episode, EpisodeKey, Name }
+import ./transmissions { Role, Transmission }
+
+pub type Ledger {
+  // Each episode's accounts are in the order that their licenses end.
+  pub readonly accounts: Map<EpisodeKey, List<Account>>,
+  pub readonly unlicensed: List<Unlicensed> = [],
+}
+
+pub data Unlicensed { transmission: Transmission, reason: Reason }
+
+// Something that was probably entered twice. Counting both would give a wrong number of runs.
+pub type Conflict =
+  | listed_twice(license: Name, episode: Episode)
+  | overlap(Transmission, Transmission)
+
+Conflict is Shown {
+  fn text(self) -> Text {
+    match self {
+      :listed_twice(license, episode) =>
+        "license {license} has {episode.series} episode {episode.name} twice"
+      :overlap(earlier, later) =>
+        "{earlier.reference} and {later.reference} both have {later.episode.series} episode "
+          + "{later.episode.name} on {later.channel} at {calendar.format_time(later.on_air.start)}"
+    }
+  }
+}
+
+// How many times a transmission is in a run, or listed as unlicensed.
+pub spec fn Ledger.copies_of(self, wanted: Transmission) -> Int {
+  @accounts.values().sum(held => copies_in(held, wanted))
+    + @unlicensed.count(each => each.transmission == wanted)
+}
+
+pub spec fn copies_in(accounts: [Account], wanted: Transmission) -> Int {
+  accounts.sum(account => account.copies_of(wanted))
+}
+
+// The transmissions may come in any order.
+pub fn fold(licenses: [License], transmissions: [Transmission]) -> Ledger {
+  // Each transmission ends up in exactly one place, and none is made up.
+  claim if succeeds {
+    every wanted: Transmission { result.copies_of(wanted) == transmissions.count_of(wanted) }
+  }
+
+  var ledger = Ledger { accounts: open_accounts(licenses) }
+  ordered = in_airing_order(transmissions)
+  refuse_overlaps(ordered)
+  for at, next in ordered {
+    invariant every wanted: Transmission {
+      ledger.copies_of(wanted) == ordered[..at].count_of(wanted)
+    }
+
+    ledger.record(next)
+  }
+
+  ledger
+}
+
+fn open_accounts(licenses: [License]) -> Map<EpisodeKey, List<Account>> {
+  claim if succeeds {
+    every _, held in result {
+      every account in held { account.runs.is_empty() }
+    }
+  }
+
+  var accounts = Map<EpisodeKey, List<Account>>()
+  for license in licenses.sorted_by(each => each.terms.period.end) {
+    for name in license.episodes {
+      episode = Episode { series: license.series, name }
+      edit held = accounts.get_or_insert(episode.key(), [])
+      if held.any(account => account.license.is_same(license.id)) {
+        fail Conflict.listed_twice(license.id, episode)
+      }
+
+      held.push(Account(license.id, episode, license.terms))
+    }
+  }
+
+  accounts
+}
+
+// Ties go by name, so that the answer doesn't depend on the order of the log's rows.
+fn in_airing_order(transmissions: [Transmission]) -> List<Transmission> {
+  claim is_permutation(result, transmissions)
+
+  transmissions.sorted_by(
+    sent => (
+      sent.on_air.start,
+      sent.channel.key[..],
+      sent.episode.series.key[..],
+      sent.episode.name.key[..],
+    )
+  )
+}
+
+// A channel can't show an episode twice at once.
+fn refuse_overlaps(ordered: [Transmission]) {
+  var latest = Map<(EpisodeKey, Text), Int>()
+  for at, next in ordered {
+    key = (next.episode.key(), next.channel.key)
+    if latest.get(key) is some(before) and next.on_air.start < ordered[before].on_air.end {
+      fail Conflict.overlap(ordered[before], next)
+    }
+
+    latest[key] = at
+  }
+}
+
+fn Ledger.record(edit self, next: Transmission) {
+  claim every wanted: Transmission {
+    @copies_of(wanted) == (old self).copies_of(wanted) + if wanted == next { 1 } else { 0 }
+  }
+
+  refusal: Reason? = if edit @accounts.get(next.episode.key()) is some(held) {
+    charge(edit held, next)
+  } else {
+    :no_license
+  }
+
+  if refusal is some(reason) { @unlicensed.push(Unlicensed { transmission: next, reason }) }
+}
+
+// Adds a transmission to one of its episode's accounts, or returns why none can have it.
+fn charge(edit accounts: List<Account>, next: Transmission) -> Reason? {
+  claim every wanted: Transmission {
+    copies_in(accounts, wanted)
+      == copies_in(old accounts, wanted) + if result is none and wanted == next { 1 } else { 0 }
+  }
+
+  // It's refused only if no license has room for it, and costs a run only if none has it for free.
+  spec is_free = any account in old accounts {
+    account.accepts(next, :resumed)
+      or account.accepts(next, :simulcast)
+      or account.accepts(next, :free_repeat)
+  }
+
+  spec has_run = any account in old accounts { account.accepts(next, :new_run) }
+
+  claim (result is none) == (is_free or has_run)
+  claim accounts.sum(account => account.runs.size)
+    == (old accounts).sum(account => account.runs.size)
+      + if has_run and not is_free { 1 } else { 0 }
+
+  (at, role) = cheapest_place(accounts, next) else return nearest_miss(accounts, next)
+  accounts[at].add(next, role)
+  none
+}
+
+fn cheapest_place(accounts: [Account], next: Transmission) -> (Int, Role)? {
+  for role in Role.all {
+    if accounts.find_where(account => account.accepts(next, role)) is some(at) { return (at, role) }
+  }
+
+  none
+}
+
+fn nearest_miss(accounts: [Account], refused: Transmission) -> Reason {
+  reasons = accounts.map(account => account.mismatch(refused) else Reason.no_runs_left)
+  reasons.max_by(reason => Int(reason)) else :no_license
+}

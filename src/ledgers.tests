@@ -1,0 +1,59 @@
+import ./licenses { FreeRepeats, Terms }
+import ./samples { episode, license, name, period, plain_terms, sent }
+
+fn Ledger.left(self, number: Str) -> List<Text> {
+  @accounts[episode(number).key()].map(account => "{account.license} {account.runs_left()}")
+}
+
+fn Ledger.reasons(self) -> List<Reason> { @unlicensed.map(each => each.reason) }
+
+test "each episode has its own runs, and the latest transmission is the one too many" {
+  ledger = fold([license("A")], [sent("TV1", 20h), sent("TV1", 0h), sent("TV2", 10h)])
+  expect ledger.left("1") == ["A 0"] and ledger.left("2") == ["A 2"]
+  expect ledger.unlicensed == [Unlicensed { transmission: sent("TV1", 20h), reason: :no_runs_left }]
+}
+
+test "an unlicensed transmission spends no run, and opens no repeat window" {
+  terms = Terms { ..plain_terms(), free_repeats: FreeRepeats { count: 1, window: 48h } }
+  unknown = Transmission { ..sent("TV1", 2h), episode: episode("3") }
+  ledger =
+    fold([license("A", terms)], [sent("TV1", -1h), sent("Teema", 1h), unknown, sent("TV1", 5h)])
+  expect ledger.reasons() == [:outside_dates, :wrong_channel, :no_license]
+  expect ledger.left("1") == ["A 1"]
+}
+
+test "the license that ends first is spent first, and then the first that was entered" {
+  short = license("C", Terms { ..plain_terms(), period: period(0h, 500h), runs: 1 })
+  ledger = fold([license("B"), license("A"), short], [sent("TV1", 0h), sent("TV1", 10h)])
+  expect ledger.left("1") == ["C 0", "B 1", "A 2"]
+}
+
+test "a free repeat under one license comes before a run of another" {
+  free_repeats = FreeRepeats { count: 1, window: 48h }
+  first = license("A", Terms { ..plain_terms(), free_repeats })
+  second = license("B", Terms { ..plain_terms(), period: period(5h, 500h) })
+  expect fold([first, second], [sent("TV1", 0h), sent("TV1", 10h)]).left("1") == ["B 2", "A 1"]
+}
+
+test "the reason given is that of the license that came nearest" {
+  expired = license("A", Terms { ..plain_terms(), period: period(0h, 5h) })
+  spent = license("B", Terms { ..plain_terms(), runs: 0 })
+  expect fold([expired, spent], [sent("TV1", 10h), sent("Teema", 20h)]).reasons()
+    == [:no_runs_left, :wrong_channel]
+}
+
+test "nothing at all is an empty ledger" {
+  ledger = fold([], [])
+  expect ledger.accounts.is_empty() and ledger.unlicensed.is_empty()
+}
+
+test "an episode that a license has twice is refused" {
+  expect fold([license("A"), license("a")], []) fails :listed_twice(_, _)
+  doubled = License { ..license("A"), episodes: [name("1a"), name("1A")] }
+  expect fold([doubled], []) fails :listed_twice(_, _)
+}
+
+test "an episode that a channel has twice at once is refused" {
+  expect fold([], [sent("TV1", 0h), sent("tv1", each(0m, 59m))]) fails :overlap(_, _)
+  expect fold([], [sent("TV1", 0h), sent("TV1", 1h)]).unlicensed.size == 2
+}

@@ -25,6 +25,15 @@ pub fn whole_days(first: Date, last: Date) -> Period? {
   Period.between(finland.start_of_day(first), end)
 }
 
+// Returns the same Finnish clock time some days later, or none if that's after the year 9999.
+// Where the clocks change, it's the earlier of the two moments that could be meant.
+pub fn days_after(moment: Moment, days: Size) -> Moment? {
+  local = finland.to_local(moment)
+  match finland.to_moment(zone.LocalTime { ..local, date: try local.date.plus_days(days) }) {
+    :unique(later) | :ambiguous(later, _) | :skipped(later, _) => later
+  }
+}
+
 pub table TimeProblem | message: Str {
   malformed           | "isn't a date and time such as 2027-01-31 21:00"
   ambiguous           | "came twice as the clocks went back, so add +03:00 (first) or +02:00 (second)"

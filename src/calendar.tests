@@ -35,3 +35,10 @@ test "a time is written as it's read" {
   )
   expect format_time(parse_time(text)) == text
 }
+
+test "days are counted by the Finnish clock, and never run long when it changes" {
+  expect days_after(parse_time("2027-03-10 21:00"), 30) == parse_time("2027-04-09 21:00")
+  expect days_after(parse_time("2027-03-27 03:30"), 1) == parse_time("2027-03-28 02:30")
+  expect days_after(parse_time("2027-10-30 03:30"), 1) == parse_time("2027-10-31 03:30+03:00")
+  expect days_after(parse_time("2027-03-10 21:00"), 1 << 56) is none
+}

@@ -13,6 +13,7 @@ pub data Terms {
   simulcast: Simulcast = :per_channel,
   simulcast_within: Duration = default_simulcast_within,
   resume_within: Duration = default_resume_within,
+  streaming: Streaming? = none,
 }
 
 // Each run may be repeated `count` times, starting at most `window` after the run started.
@@ -28,3 +29,9 @@ pub const default_simulcast_within = 5m
 
 // How long a break may last before the rest of the program is an airing of its own.
 pub const default_resume_within = 3h
+
+// An airing that opens a window may be streamed from its start, for this many days.
+pub data Streaming { days: Size, opened_by: Opener = :each_airing }
+
+// Only `each_airing` lets a free repeat open a streaming window.
+pub type Opener = each_airing | each_run | first_run

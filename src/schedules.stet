@@ -1,0 +1,26 @@
+// Tests a proposed schedule against the licenses and what has already aired.
+import ./ledgers { Ledger, Unlicensed }
+import ./licenses { License }
+import ./transmissions { Transmission }
+
+// `ledger` is how things would stand once the schedule had aired.
+pub data Forecast { ledger: Ledger, breaches: List<Unlicensed> }
+
+// A breach is usually a proposed transmission. But one that's proposed for earlier than a logged
+// one can take its run, and then the logged one is the breach. What was unlicensed already isn't.
+pub fn check(licenses: [License], logged: [Transmission], proposed: [Transmission]) -> Forecast {
+  claim if succeeds {
+    spec before = ledgers.fold(licenses, logged).unlicensed
+    spec after = ledgers.fold(licenses, logged + proposed).unlicensed
+    every refused: Unlicensed {
+      result.breaches.has(refused)
+        == (after.has(refused)
+          and not before.any(each => each.transmission == refused.transmission))
+    }
+  }
+
+  known = Set.of(ledgers.fold(licenses, logged).unlicensed.map(each => each.transmission))
+  ledger = ledgers.fold(licenses, logged + proposed)
+  breaches = ledger.unlicensed.filter(each => not known.has(each.transmission))
+  Forecast { ledger, breaches }
+}

@@ -48,7 +48,7 @@ pub fn fold(licenses: [License], transmissions: [Transmission]) -> Ledger {
   }
 
   var ledger = Ledger { accounts: open_accounts(licenses) }
-  ordered = in_airing_order(transmissions)
+  ordered = transmissions.sorted_by(sent => sent.order())
   refuse_overlaps(ordered)
   for at, next in ordered {
     invariant every wanted: Transmission {
@@ -60,6 +60,9 @@ pub fn fold(licenses: [License], transmissions: [Transmission]) -> Ledger {
 
   ledger
 }
+
+// Returns the accounts one episode after another.
+pub fn Ledger.all_accounts(self) -> List<Account> { @accounts.values().flat_map(held => held) }
 
 fn open_accounts(licenses: [License]) -> Map<EpisodeKey, List<Account>> {
   claim if succeeds {
@@ -82,20 +85,6 @@ fn open_accounts(licenses: [License]) -> Map<EpisodeKey, List<Account>> {
   }
 
   accounts
-}
-
-// Ties go by name, so that the answer doesn't depend on the order of the log's rows.
-fn in_airing_order(transmissions: [Transmission]) -> List<Transmission> {
-  claim is_permutation(result, transmissions)
-
-  transmissions.sorted_by(
-    sent => (
-      sent.on_air.start,
-      sent.channel.key[..],
-      sent.episode.series.key[..],
-      sent.episode.name.key[..],
-    )
-  )
 }
 
 // A channel can't show an episode twice at once.

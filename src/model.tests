@@ -1,0 +1,201 @@
+// Compares the library with a slow model, which keeps one flat list and counts in whole minutes.
+// The model calls none of the library's code.
+import random { Rng }
+import ./accounts { Reason }
+import ./entries { Standing }
+import ./ledgers
+import ./licenses { FreeRepeats, License, Opener, Streaming, Terms }
+import ./samples
+import ./streaming
+import ./transmissions { Role, Transmission }
+
+data Deal {
+  id: Int,
+  episodes: List<Int>,
+  channels: List<Int>,
+  start: Int,
+  end: Int,
+  runs: Size,
+  repeats: Size,
+  window: Int,
+  is_one_run: Bool,
+  opener: Opener,
+}
+
+data Row { episode: Int, channel: Int, start: Int, end: Int, is_cut: Bool }
+data Counted { row: Row, deal: Int, run: Int, lead: Row, role: Role }
+
+fn is_in_dates(deal: Deal, row: Row) -> Bool { deal.start <= row.start and row.end <= deal.end }
+
+// Returns every way in which one deal could cover a row.
+fn offers(deal: Deal, history: [Counted], row: Row) -> List<Counted> {
+  if not (deal.episodes.has(row.episode) and deal.channels.has(row.channel)) { return [] }
+  if not is_in_dates(deal, row) { return [] }
+
+  var found = List<Counted>()
+  mine = history.filter(past => past.deal == deal.id and past.row.episode == row.episode)
+  for past in mine {
+    on_channel = mine.filter(other => other.lead == past.lead and other.row.channel == row.channel)
+    if on_channel.last() == past and past.row.is_cut and row.start <= past.row.end + 180 {
+      found.push(Counted { ..past, row, role: :resumed })
+    }
+
+    is_together = row.start <= past.lead.start + 5 and row.start < past.lead.end
+    if deal.is_one_run and is_together and on_channel.is_empty() {
+      found.push(Counted { ..past, row, role: :simulcast })
+    }
+
+    repeats = mine.count(other => other.run == past.run and other.role is :free_repeat)
+    is_in_window = past.row.end <= row.start <= past.row.start + deal.window
+    if past.role is :new_run and is_in_window and repeats < deal.repeats {
+      found.push(Counted { ..past, row, lead: row, role: :free_repeat })
+    }
+  }
+
+  used = mine.count(past => past.role is :new_run)
+  if used < deal.runs {
+    found.push(Counted { row, deal: deal.id, run: used + 1, lead: row, role: :new_run })
+  }
+
+  found
+}
+
+fn reason(deals: [Deal], row: Row) -> Reason {
+  with_episode = deals.filter(deal => deal.episodes.has(row.episode))
+  in_dates = with_episode.filter(deal => is_in_dates(deal, row))
+  if with_episode.is_empty() { return :no_license }
+  if in_dates.is_empty() { return :outside_dates }
+  if in_dates.any(deal => deal.channels.has(row.channel)) { :no_runs_left } else { :wrong_channel }
+}
+
+fn model(deals: [Deal], rows: [Row]) -> (List<Standing>, List<Counted>) {
+  preferred: List<Role> = [:resumed, :simulcast, :free_repeat, :new_run]
+  var standings = List<Standing>(), history = List<Counted>()
+  for row in rows.sorted_by(each => (each.start, each.channel, each.episode)) {
+    choices = deals.flat_map(deal => offers(deal, history, row))
+    best = choices.min_by(
+      each => (preferred.find(each.role) else 9, deals[each.deal].end, each.deal, each.run)
+    )
+    if best is some(chosen) {
+      standings.push(:in_run(samples.name("{chosen.deal}"), chosen.run, chosen.role))
+      history.push(chosen)
+    } else {
+      standings.push(:unlicensed(reason(deals, row)))
+    }
+  }
+
+  (standings, history)
+}
+
+// Every deal streams for one day, and the clocks don't change in January.
+fn may_stream(deal: Deal, history: [Counted], episode: Int, minute: Int) -> Bool {
+  minute < deal.end and history.any(past => {
+    opens = match deal.opener {
+      :each_airing => past.role is :new_run | :free_repeat
+      :each_run => past.role is :new_run
+      :first_run => past.role is :new_run and past.run == 1
+    }
+
+    opens
+      and past.deal == deal.id
+      and past.row.episode == episode
+      and past.row.start <= minute < past.row.start + 24 * 60
+  })
+}
+
+// Times mostly fall on the hour, so that ties and the exact ends of windows are common.
+fn draw_deal(edit rng: Rng, id: Int) -> Deal {
+  start = rng.below(3) * 60
+  Deal {
+    id,
+    episodes: rng.sample([0, 1], Size(1 + rng.below(2))),
+    channels: rng.sample([0, 1, 2], Size(1 + rng.below(3))),
+    start,
+    end: start + (1 + rng.below(40)) * 60,
+    runs: Size(rng.below(4)),
+    repeats: Size(rng.below(3)),
+    window: rng.below(8) * 60,
+    is_one_run: rng.chance(0.5),
+    opener: Opener.all[rng.below(3)],
+  }
+}
+
+fn draw_rows(edit rng: Rng) -> List<Row> {
+  hours = 2 + rng.below(20)
+  var rows = List<Row>()
+  for _ in 0..rng.below(30) {
+    start = rng.below(hours) * 60 + [0, 0, 0, 1, 5, 6][rng.below(6)]
+    end = start + [5, 60, 60, 90][rng.below(4)]
+    row = Row { episode: rng.below(2), channel: rng.below(3), start, end, is_cut: rng.chance(0.3) }
+
+    // The library refuses a log with such an overlap, which ledgers.tests covers.
+    same = rows.filter(other => other.episode == row.episode and other.channel == row.channel)
+    if same.all(other => other.end <= start or end <= other.start) { rows.push(row) }
+  }
+
+  rows
+}
+
+fn to_license(deal: Deal) -> License {
+  License {
+    id: samples.name("{deal.id}"),
+    series: samples.name("SORJONEN"),
+    episodes: deal.episodes.map(number => samples.name("{number}")),
+    terms: Terms {
+      period: samples.period(deal.start * 1m, deal.end * 1m),
+      channels: deal.channels.map(number => samples.name("tv{number}")),
+      runs: deal.runs,
+      free_repeats: FreeRepeats { count: deal.repeats, window: deal.window * 1m },
+      simulcast: if deal.is_one_run { :one_run } else { :per_channel },
+      streaming: Streaming { days: 1, opened_by: deal.opener },
+    },
+  }
+}
+
+fn to_transmission(row: Row) -> Transmission {
+  Transmission {
+    ..samples.sent("TV{row.channel}", row.start * 1m, (row.end - row.start) * 1m),
+    episode: samples.episode("{row.episode}"),
+    is_interrupted: row.is_cut,
+  }
+}
+
+// Draws one set of contracts and a log, compares the two answers, and returns the model's.
+fn compare(seed: Int) -> List<Standing> {
+  var rng = random.new(seed), deals = List<Deal>()
+  for id in 0..1 + rng.below(3) { deals.push(draw_deal(edit rng, id)) }
+  rows = draw_rows(edit rng)
+
+  (standings, history) = model(deals, rows)
+  ledger = ledgers.fold(deals.map(to_license), rows.map(to_transmission))
+  expect entries.list(ledger).map(entry => entry.standing) == standings
+
+  for account in ledger.all_accounts() {
+    deal = deals[account.license.text.to_int() else panic("an id is a number")]
+    episode = account.episode.name.text.to_int() else panic("an episode is a number")
+    mine = history.filter(past => past.deal == deal.id and past.row.episode == episode)
+    expect account.runs_left() == deal.runs - mine.count(past => past.role is :new_run)
+
+    periods = streaming.periods(account)
+    for edge in rows.flat_map(row => [row.start, row.start + 24 * 60, deal.end]) {
+      for minute in [edge - 1, edge] {
+        expect periods.any(period => period.start <= samples.at(minute * 1m) < period.end)
+          == may_stream(deal, history, episode, minute)
+      }
+    }
+  }
+
+  standings
+}
+
+test "the library agrees with the model" (seed: Int) { _ = compare(seed) }
+
+test "the drawn logs reach every role and every reason" {
+  var seen = List<Standing>()
+  for seed in 0..300 { seen.append(compare(seed)) }
+  for role in Role.all {
+    expect seen.count(each => each is :in_run(_, _, had) and had == role) > 20
+  }
+
+  for why in Reason.all { expect seen.count(each => each == :unlicensed(why)) > 20 }
+}

@@ -7,6 +7,7 @@ pub type Name { pub readonly text: Text, pub readonly key: Text }
 
 pub Name is Shown, FromText {
   misfit = "can't be blank"
+  is_number = true  // JSON may give an episode as a number.
 
   fn text(self) -> Text { @text }
 

@@ -1,0 +1,75 @@
+// Reads transmissions from CSV. Columns are found by name, and others than these are ignored.
+import csv
+import ./calendar { Period }
+import ./names { Episode, Name }
+import ./transmissions { Transmission }
+
+// A log has to say what was interrupted, or a misspelled heading would cost runs unnoticed.
+pub table Kind | columns: [Str] {
+  log          | ["series", "episode", "channel", "start", "end", "interrupted"]
+  schedule     | ["series", "episode", "channel", "start", "end"]
+}
+
+pub data BadLine { line: Int, problem: Text }
+
+BadLine is Shown {
+  fn text(self) -> Text { "line {@line}: {@problem}" }
+}
+
+// Each transmission's reference is `source` and its line, as in log.csv:2.
+pub fn parse(text: Str, kind: Kind, source: Str) -> List<Transmission> {
+  // A Finnish spreadsheet separates its cells with semicolons.
+  var reader = csv.named_reader(text, csv.guess_separator(text))
+  reader.rename_columns(heading => heading.trim().lower_ascii())
+  for column in kind.columns {
+    if not reader.names.any(heading => heading == column) {
+      fail BadLine { line: 1, problem: "there's no column called {column}" }
+    }
+  }
+
+  var found = List<Transmission>()
+  while reader.next() {
+    // A spreadsheet writes an empty row as just its separators.
+    if not reader.row.all(each => each.is_blank()) { found.push(read_row(reader, source)) }
+  }
+
+  found
+}
+
+fn read_row(row: csv.Reader, source: Str) -> Transmission {
+  Transmission {
+    reference: "{source}:{row.line}",
+    episode: Episode { series: name_in(row, "series"), name: name_in(row, "episode") },
+    channel: name_in(row, "channel"),
+    on_air: Period.between(time_in(row, "start"), time_in(row, "end"))
+      else fail bad_cell(row, "end", "has to be after start"),
+    is_interrupted: is_interrupted(row),
+  }
+}
+
+fn name_in(row: csv.Reader, column: Str) -> Name {
+  Name.read(cell(row, column)) else fail bad_cell(row, column, "can't be blank")
+}
+
+fn time_in(row: csv.Reader, column: Str) -> Moment {
+  calendar.parse_time(cell(row, column)) catch problem {
+    fail bad_cell(row, column, problem.message)
+  }
+}
+
+fn is_interrupted(row: csv.Reader) -> Bool {
+  answer = row.get("interrupted") else return false
+  match answer.trim().lower_ascii() {
+    "yes" => true
+    "no" | "" => false
+    else => fail bad_cell(row, "interrupted", "has to be yes, no or empty")
+  }
+}
+
+fn cell(row: csv.Reader, column: Str) -> Text {
+  (row.get(column) else panic("the headings were checked")).trim()
+}
+
+fn bad_cell(row: csv.Reader, column: Str, problem: Str) -> BadLine {
+  BadLine { line: row.line, problem: "{column} {problem}" }
+}

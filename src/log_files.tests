@@ -1,0 +1,43 @@
+import ./samples { cut_off, sent }
+
+const headings: Str = "series,episode,channel,start,end,interrupted\n"
+
+fn refusal(text: Str, kind: Kind = :log) -> Text {
+  _ = parse(text, kind, "log") catch e { return "{e}" }
+  "accepted"
+}
+
+test "each row is a transmission that knows its line" {
+  text = headings
+    + "Sorjonen,1,TV1,2027-01-01 00:00,2027-01-01 00:20,Yes\n\n"
+    + "Sorjonen, 1, TV1, 2027-01-01 01:00, 2027-01-01T00:00Z, \n"
+  expect parse(text, :log, "log") == [
+    Transmission { ..cut_off("TV1", 0h, 20m), reference: "log:2" },
+    Transmission { ..sent("TV1", 1h), reference: "log:4" },
+  ]
+}
+
+test "a spreadsheet's file is read, with its semicolons, extra columns and empty rows" {
+  text = "\u{feff}Start;End;Channel;Note;Series;Episode\r\n"
+    + "2027-01-01 00:00;2027-01-01 01:00;TV1;late, again;Sorjonen;1\r\n;;;;;\r\n"
+  expect parse(text, :schedule, "plan") == [Transmission { ..sent("TV1", 0h), reference: "plan:2" }]
+}
+
+test "a file without the headings isn't taken for an empty one" {
+  expect parse(headings, :log, "log").is_empty()
+  expect refusal(each("", "hello\n"), each(Kind.all)) == "line 1: there's no column called series"
+  expect refusal("series,episode,channel,start,end,interupted\n")
+    == "line 1: there's no column called interrupted"
+}
+
+test "a bad cell is refused by its line and column" {
+  expect refusal(headings + "S,1, ,2027-01-01 00:00,2027-01-01 01:00,")
+    == "line 2: channel can't be blank"
+  expect refusal(headings + "S,1,TV1,2027-01-01 01:00,2027-01-01 01:00,")
+    == "line 2: end has to be after start"
+  expect refusal(headings + "S,1,TV1,2027-01-01 00:00,2027-01-01 01:00,maybe")
+    == "line 2: interrupted has to be yes, no or empty"
+  expect refusal(headings + "S,1,TV1,2027-03-28 03:30,2027-03-28 05:00,")
+    == "line 2: start never came, as the clocks went forward"
+  expect parse(headings + "S,1,TV1", :log, "log") fails csv.ParseError { line: 2, .. }
+}

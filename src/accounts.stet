@@ -1,4 +1,5 @@
 // What one license has spent on one episode.
+import time { Date }
 import ./licenses { Terms }
 import ./names { Episode, Name }
 import ./runs { Run }
@@ -44,6 +45,11 @@ pub fn Account.runs_left(self) -> Size {
   claim result + @runs.size == @terms.runs
 
   @terms.runs - @runs.size
+}
+
+// Unused runs lapse after the license's last day.
+pub fn Account.runs_left_on(self, day: Date) -> Size {
+  if day > @terms.period.last_day() { 0 } else { @runs_left() }
 }
 
 // Returns why the license can't cover this transmission, however many runs it has left.

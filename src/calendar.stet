@@ -14,6 +14,10 @@ pub fn Period.between(start: Moment, end: Moment) -> Period? {
 
 pub fn Period.contains(self, other: Period) -> Bool { @start <= other.start and other.end <= @end }
 
+pub fn Period.last_day(self) -> Date { date_of(@end - 1us) }
+
+pub fn date_of(moment: Moment) -> Date { finland.to_local(moment).date }
+
 // Returns these Finnish days, including all of the last one, or none if they're out of order.
 pub fn whole_days(first: Date, last: Date) -> Period? {
   end = match last.plus_days(1) {

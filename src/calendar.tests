@@ -42,3 +42,8 @@ test "days are counted by the Finnish clock, and never run long when it changes"
   expect days_after(parse_time("2027-10-30 03:30"), 1) == parse_time("2027-10-31 03:30+03:00")
   expect days_after(parse_time("2027-03-10 21:00"), 1 << 56) is none
 }
+
+test "a period of days ends on its last day" {
+  last = day(each("2027-01-01", "2027-03-28", "2027-10-31", "9999-12-31"))
+  expect whole_days(day("2027-01-01"), last)?.last_day() == last
+}

@@ -1,0 +1,73 @@
+// The tables that the command prints.
+import time { Date }
+import unicode
+import ./accounts { Account }
+import ./calendar { format_time }
+import ./entries { Standing }
+import ./ledgers { Ledger, Unlicensed }
+import ./transmissions { Transmission }
+
+pub fn runs_left(ledger: Ledger, today: Date) -> Text {
+  var rows: List<List<Text>> = [
+    ["series", "episode", "license", "last day", "runs", "used", "left", "lapsed"],
+  ]
+  for account in by_series(ledger) {
+    left = account.runs_left_on(today)
+    counts = [account.terms.runs, account.runs.size, left, account.runs_left() - left]
+    rows.push(
+      account_cells(account) + ["{account.terms.period.last_day()}"] + counts.map(n => "{n}")
+    )
+  }
+
+  runs = unicode.format_table(rows, [:left, :left, :left, :left, :right, :right, :right, :right])
+  if ledger.unlicensed.is_empty() { return runs }
+  "{runs}\n{ledger.unlicensed.size} unlicensed:\n{refusals(ledger.unlicensed)}"
+}
+
+pub fn log(ledger: Ledger) -> Text {
+  transmission_table(
+    "counted as",
+    entries.list(ledger)
+      .map(entry => transmission_row(entry.transmission, describe(entry.standing))),
+  )
+}
+
+fn by_series(ledger: Ledger) -> List<Account> {
+  var accounts = ledger.all_accounts()
+  accounts.sort_by(account => account.episode.series.key[..])
+  accounts
+}
+
+fn account_cells(account: Account) -> List<Text> {
+  ["{account.episode.series}", "{account.episode.name}", "{account.license}"]
+}
+
+fn refusals(refused: [Unlicensed]) -> Text {
+  transmission_table(
+    "reason",
+    refused.map(each => transmission_row(each.transmission, each.reason.label)),
+  )
+}
+
+fn transmission_table(last_heading: Str, rows: [List<Text>]) -> Text {
+  headings: List<Text> = ["row", "start", "channel", "series", "episode", last_heading]
+  unicode.format_table([headings] + rows, [])
+}
+
+fn transmission_row(sent: Transmission, remark: Str) -> List<Text> {
+  [
+    sent.reference,
+    format_time(sent.on_air.start),
+    "{sent.channel}",
+    "{sent.episode.series}",
+    "{sent.episode.name}",
+    remark,
+  ]
+}
+
+fn describe(standing: Standing) -> Text {
+  match standing {
+    :in_run(license, run, role) => "{license} run {run}: {role.label}"
+    :unlicensed(reason) => "UNLICENSED: {reason.label}"
+  }
+}

@@ -10,6 +10,7 @@ import ./ledgers { Ledger }
 import ./licenses { License }
 import ./log_files
 import ./reports
+import ./schedules
 import ./transmissions { Transmission }
 
 // Counts the runs that a transmission log (CSV) has used under program licenses (JSON).
@@ -17,7 +18,9 @@ data Options { command: Command }
 
 type Command =
   | left(contracts: cli.File, log: cli.File, LeftOptions)  // list the runs left for each episode
-  | log(contracts: cli.File, log: cli.File)                // show how each transmission was counted
+  | log(contracts: cli.File, log: cli.File)  // show how each transmission was counted
+  | streaming(contracts: cli.File, log: cli.File)  // list the streaming periods
+  | check(contracts: cli.File, log: cli.File, schedule: cli.File)  // test a schedule for breaches
 
 data LeftOptions {
   today: Date?,  // the day by which unused runs have lapsed (default: today in Finland)
@@ -70,6 +73,21 @@ fn run(command: Command) -> Report {
     :log(contracts, log) => {
       ledger = read_ledger(contracts, log)
       Report { text: reports.log(ledger), has_breach: not ledger.unlicensed.is_empty() }
+    }
+    :streaming(contracts, log) => Report {
+      text: reports.streaming_periods(read_ledger(contracts, log)),
+      has_breach: false,
+    }
+    :check(contracts, log, schedule) => {
+      forecast = schedules.check(
+        read_contracts(contracts),
+        read_transmissions(log, :log),
+        read_transmissions(schedule, :schedule),
+      )
+      Report {
+        text: reports.breaches(forecast.breaches),
+        has_breach: not forecast.breaches.is_empty(),
+      }
     }
   }
 }

@@ -4,9 +4,10 @@ import server/scenarios { CommandResult, run_command, start_command, write_file 
 
 const contracts_json: Str = embed "../example/contracts.json"
 const log_csv: Str = embed "../example/log.csv"
+const schedule_csv: Str = embed "../example/schedule.csv"
 
 fn with_tool(scene: fn()) {
-  files = [("contracts.json", contracts_json), ("log.csv", log_csv)]
+  files = [("contracts.json", contracts_json), ("log.csv", log_csv), ("schedule.csv", schedule_csv)]
   scenarios.run(main, autostart: false, files: files.map(x => (x.0, x.1.bytes)), scene)
 }
 
@@ -61,6 +62,37 @@ test "log shows how each transmission was counted" with scenarios {
     """
   with_tool(() => {
     expect run_command("log contracts.json log.csv") == CommandResult { exit_code: 1, stdout }
+  })
+}
+
+test "streaming lists the periods, up to the license's end" with scenarios {
+  stdout = """
+    series  episode  license  opens             closes
+    Jäätie  1        L-101    2027-01-04 21:00  2027-02-05 14:00
+    Jäätie  1        L-101    2027-06-20 21:00  2027-07-01 00:00
+    Jäätie  2        L-101    2027-01-11 21:00  2027-02-10 21:00
+
+    """
+  with_tool(() => {
+    expect run_command("streaming contracts.json log.csv") == CommandResult { stdout }
+  })
+}
+
+test "check lists a schedule's breaches, and passes one that has none" with scenarios {
+  stdout = """
+    2 breaches:
+    row             start             channel  series  episode  reason
+    schedule.csv:3  2027-06-23 14:00  TV2      Jäätie  1        no runs left
+    schedule.csv:5  2027-06-30 23:30  TV1      Jäätie  3        outside the license's dates
+
+    """
+  with_tool(() => {
+    expect run_command("check contracts.json log.csv schedule.csv")
+      == CommandResult { exit_code: 1, stdout }
+
+    write_file("short.csv", schedule_csv.lines()[..2].join("\n"))
+    expect run_command("check contracts.json log.csv short.csv")
+      == CommandResult { stdout: "no breaches\n" }
   })
 }
 

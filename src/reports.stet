@@ -5,6 +5,7 @@ import ./accounts { Account }
 import ./calendar { format_time }
 import ./entries { Standing }
 import ./ledgers { Ledger, Unlicensed }
+import ./streaming
 import ./transmissions { Transmission }
 
 pub fn runs_left(ledger: Ledger, today: Date) -> Text {
@@ -30,6 +31,22 @@ pub fn log(ledger: Ledger) -> Text {
     entries.list(ledger)
       .map(entry => transmission_row(entry.transmission, describe(entry.standing))),
   )
+}
+
+pub fn streaming_periods(ledger: Ledger) -> Text {
+  var rows: List<List<Text>> = [["series", "episode", "license", "opens", "closes"]]
+  for account in by_series(ledger) {
+    for period in streaming.periods(account) {
+      rows.push(account_cells(account) + [format_time(period.start), format_time(period.end)])
+    }
+  }
+
+  unicode.format_table(rows, [])
+}
+
+pub fn breaches(found: [Unlicensed]) -> Text {
+  if found.is_empty() { return "no breaches\n" }
+  "{found.size.with_noun("breach", "breaches")}:\n{refusals(found)}"
 }
 
 fn by_series(ledger: Ledger) -> List<Account> {

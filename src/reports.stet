@@ -22,7 +22,7 @@ pub fn runs_left(ledger: Ledger, today: Date) -> Text {
 
   runs = unicode.format_table(rows, [:left, :left, :left, :left, :right, :right, :right, :right])
   if ledger.unlicensed.is_empty() { return runs }
-  "{runs}\n{ledger.unlicensed.size} unlicensed:\n{refusals(ledger.unlicensed)}"
+  "{runs}\n{ledger.unlicensed.size.with_commas()} unlicensed:\n{refusals(ledger.unlicensed)}"
 }
 
 pub fn log(ledger: Ledger) -> Text {

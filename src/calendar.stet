@@ -5,6 +5,10 @@ import zone
 
 const finland = tzdata.load("Europe/Helsinki") else panic("the tz database has Helsinki")
 
+// Perpetual licenses are often entered as ending on 9999-12-31, which has no next date.
+const end_of_calendar = finland.start_of_day(Date { year: 9999, month: 12, day: 31 }) + 24h
+const start_of_calendar = finland.start_of_day(Date { year: 0, month: 1, day: 1 })
+
 // The time from `start` up to, but not including, `end`.
 pub data Period { start: Moment, end: Moment } where start < end, "has to end after it starts"
 
@@ -20,12 +24,7 @@ pub fn date_of(moment: Moment) -> Date { finland.to_local(moment).date }
 
 // Returns these Finnish days, including all of the last one, or none if they're out of order.
 pub fn whole_days(first: Date, last: Date) -> Period? {
-  end = match last.plus_days(1) {
-    some(next) => finland.start_of_day(next)
-    // Perpetual licenses are often entered as ending on 9999-12-31, which has no next date.
-    none => finland.start_of_day(last) + 24h
-  }
-
+  end = last.plus_days(1).map(next => finland.start_of_day(next)) else end_of_calendar
   Period.between(finland.start_of_day(first), end)
 }
 
@@ -42,6 +41,7 @@ pub table TimeProblem | message: Str {
   malformed           | "isn't a date and time such as 2027-01-31 21:00"
   ambiguous           | "came twice as the clocks went back, so add +03:00 (first) or +02:00 (second)"
   skipped             | "never came, as the clocks went forward"
+  out_of_range        | "is outside the years 0 to 9999 in Finland"
 }
 
 // Reads an ISO 8601 date and time. One without an offset is Finnish time.
@@ -50,7 +50,8 @@ pub fn parse_time(text: Str) -> Moment {
   if not text.has(':') { fail TimeProblem.malformed }
   parsed = zone.parse_iso8601(text) else fail TimeProblem.malformed
   match parsed.moment_in(finland) {
-    :unique(moment) => moment
+    :unique(moment) if start_of_calendar <= moment <= end_of_calendar => moment
+    :unique(_) => fail TimeProblem.out_of_range
     :ambiguous(_, _) => fail TimeProblem.ambiguous
     :skipped(_, _) => fail TimeProblem.skipped
   }
@@ -59,6 +60,7 @@ pub fn parse_time(text: Str) -> Moment {
 // Writes a moment in Finnish time. It has seconds if they aren't zero, and an offset if the clocks
 // showed that time twice.
 pub fn format_time(moment: Moment) -> Text {
+  if moment == end_of_calendar { return "9999-12-31 24:00" }
   local = finland.to_local(moment)
   seconds = if local.time.second == 0 { "" } else { ":%S" }
   offset = if finland.to_moment(local) is :ambiguous(_, _) { "%:z" } else { "" }

@@ -24,6 +24,7 @@ test "a time that names no single moment is refused" {
   expect parse_time(each("", "2027-01-31", "21:00", "2027-02-30 21:00")) fails :malformed
   expect parse_time("2027-10-31 03:30") fails :ambiguous
   expect parse_time("2027-03-28 03:30") fails :skipped
+  expect parse_time(each("9999-12-31 23:00-20:00", "0000-01-01 00:00+23:00")) fails :out_of_range
 }
 
 test "a time is written as it's read" {
@@ -32,6 +33,7 @@ test "a time is written as it's read" {
     "2027-07-31 21:00:30",
     "2027-10-31 03:30+03:00",
     "2027-10-31 03:30+02:00",
+    "9999-12-31 24:00",
   )
   expect format_time(parse_time(text)) == text
 }

@@ -37,6 +37,10 @@ pub spec fn Account.copies_of(self, wanted: Transmission) -> Int {
   @runs.sum(run => run.copies_of(wanted))
 }
 
+pub spec fn Account.has_same_grant(self, other: Account) -> Bool {
+  @license == other.license and @episode == other.episode and @terms == other.terms
+}
+
 pub fn Account.new(take license: Name, take episode: Episode, take terms: Terms) -> Account {
   Account { license, episode, terms }
 }

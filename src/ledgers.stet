@@ -40,6 +40,22 @@ pub spec fn copies_in(accounts: [Account], wanted: Transmission) -> Int {
   accounts.sum(account => account.copies_of(wanted))
 }
 
+// An account keeps to its own terms, so those have to be the terms of a license for its episode.
+pub spec fn is_granted(account: Account, licenses: [License]) -> Bool {
+  any license in licenses {
+    account.license == license.id
+      and account.terms == license.terms
+      and account.episode.series == license.series
+      and license.episodes.has(account.episode.name)
+  }
+}
+
+pub spec fn are_granted(accounts: Map<EpisodeKey, List<Account>>, licenses: [License]) -> Bool {
+  every _, held in accounts {
+    every account in held { is_granted(account, licenses) }
+  }
+}
+
 // The transmissions may come in any order.
 pub fn fold(licenses: [License], transmissions: [Transmission]) -> Ledger {
   // Each transmission ends up in exactly one place, and none is made up.
@@ -47,10 +63,13 @@ pub fn fold(licenses: [License], transmissions: [Transmission]) -> Ledger {
     every wanted: Transmission { result.copies_of(wanted) == transmissions.count_of(wanted) }
   }
 
+  claim if succeeds { are_granted(result.accounts, licenses) }
+
   var ledger = Ledger { accounts: open_accounts(licenses) }
   ordered = transmissions.sorted_by(sent => sent.order())
   refuse_overlaps(ordered)
   for at, next in ordered {
+    invariant are_granted(ledger.accounts, licenses)
     invariant every wanted: Transmission {
       ledger.copies_of(wanted) == ordered[..at].count_of(wanted)
     }
@@ -73,7 +92,11 @@ fn open_accounts(licenses: [License]) -> Map<EpisodeKey, List<Account>> {
 
   var accounts = Map<EpisodeKey, List<Account>>()
   for license in licenses.sorted_by(each => each.terms.period.end) {
+    invariant are_granted(accounts, licenses)
+
     for name in license.episodes {
+      invariant are_granted(accounts, licenses)
+
       episode = Episode { series: license.series, name }
       edit held = accounts.get_or_insert(episode.key(), [])
       if held.any(account => account.license.is_same(license.id)) {
@@ -105,6 +128,10 @@ fn Ledger.record(edit self, next: Transmission) {
     @copies_of(wanted) == (old self).copies_of(wanted) + if wanted == next { 1 } else { 0 }
   }
 
+  claim every licenses: List<License> {
+    if are_granted(old @accounts, licenses) { are_granted(@accounts, licenses) }
+  }
+
   refusal: Reason? = if edit @accounts.get(next.episode.key()) is some(held) {
     charge(edit held, next)
   } else {
@@ -120,6 +147,9 @@ fn charge(edit accounts: List<Account>, next: Transmission) -> Reason? {
     copies_in(accounts, wanted)
       == copies_in(old accounts, wanted) + if result is none and wanted == next { 1 } else { 0 }
   }
+
+  claim accounts.size == old accounts.size
+  claim every i in 0..accounts.size { accounts[i].has_same_grant((old accounts)[i]) }
 
   // It's refused only if no license has room for it, and costs a run only if none has it for free.
   spec is_free = any account in old accounts {

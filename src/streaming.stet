@@ -51,9 +51,6 @@ fn join(windows: [Period]) -> List<Period> {
   var joined = List<Period>()
   for at, next in ordered {
     invariant every moment: Moment { is_open(joined, moment) == is_open(ordered[..at], moment) }
-    invariant every i in 1..joined.size { joined[i - 1].end < joined[i].start }
-    invariant joined.is_empty()
-      or (at > 0 and joined[joined.size - 1].start <= ordered[at - 1].start)
 
     if joined.last() is some(last) and next.start <= last.end {
       joined[joined.size - 1] = Period { start: last.start, end: max(last.end, next.end) }

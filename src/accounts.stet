@@ -41,6 +41,27 @@ pub spec fn Account.has_same_grant(self, other: Account) -> Bool {
   @license == other.license and @episode == other.episode and @terms == other.terms
 }
 
+// The runs and their free repeats, together.
+pub spec fn Account.airing_count(self) -> Int { @runs.sum(run => run.airings.size) }
+
+// The four ways in which an account can have room for a transmission. These call none of the code
+// that they judge.
+pub spec fn Account.can_resume(self, next: Transmission) -> Bool {
+  is_covered(next, @episode, @terms) and any run in @runs { run.can_resume(next, @terms) }
+}
+
+pub spec fn Account.can_simulcast(self, next: Transmission) -> Bool {
+  is_covered(next, @episode, @terms) and any run in @runs { run.can_simulcast(next, @terms) }
+}
+
+pub spec fn Account.can_repeat(self, next: Transmission) -> Bool {
+  is_covered(next, @episode, @terms) and any run in @runs { run.can_repeat(next, @terms) }
+}
+
+pub spec fn Account.can_spend(self, next: Transmission) -> Bool {
+  is_covered(next, @episode, @terms) and @runs.size < @terms.runs
+}
+
 pub fn Account.new(take license: Name, take episode: Episode, take terms: Terms) -> Account {
   Account { license, episode, terms }
 }
@@ -67,8 +88,11 @@ pub fn Account.mismatch(self, sent: Transmission) -> Reason? {
 }
 
 pub fn Account.accepts(self, next: Transmission, role: Role) -> Bool {
-  claim if role is :new_run {
-    result == (is_covered(next, @episode, @terms) and @runs.size < @terms.runs)
+  claim result == match role {
+    :resumed => @can_resume(next)
+    :simulcast => @can_simulcast(next)
+    :free_repeat => @can_repeat(next)
+    :new_run => @can_spend(next)
   }
 
   if @mismatch(next) is not none { return false }
@@ -84,6 +108,8 @@ pub fn Account.add(edit self, take next: Transmission, role: Role) {
   }
 
   claim @runs.size == old @runs.size + if role is :new_run { 1 } else { 0 }
+  claim @airing_count()
+    == (old self).airing_count() + if role is :new_run | :free_repeat { 1 } else { 0 }
 
   // The earliest run goes first, since its repeat window is the first to close.
   match @runs.find_where(run => run.accepts(next, role, @terms)) {

@@ -38,7 +38,35 @@ pub spec fn Airing.counts_channels(self, terms: Terms) -> Bool {
     or every sent in @transmissions { sent.channel.key == @transmissions[0].channel.key }
 }
 
+// The latest part on this channel was cut off, and the break since then is short enough.
+pub spec fn Airing.can_resume(self, next: Transmission, terms: Terms) -> Bool {
+  any i, part in @transmissions {
+    part.channel.key == next.channel.key
+      and part.is_interrupted
+      and 0s <= next.on_air.start - part.on_air.end <= terms.resume_within
+      and every j in i + 1..@transmissions.size {
+        @transmissions[j].channel.key != next.channel.key
+      }
+  }
+}
+
+// The contract counts channels as one, and this is another channel that starts along with the
+// first.
+pub spec fn Airing.can_simulcast(self, next: Transmission, terms: Terms) -> Bool {
+  spec first = @transmissions[0].on_air
+  terms.simulcast is :one_run
+    and first.start <= next.on_air.start < first.end
+    and next.on_air.start - first.start <= terms.simulcast_within
+    and every sent in @transmissions { sent.channel.key != next.channel.key }
+}
+
 pub fn Airing.accepts(self, next: Transmission, role: Role, terms: Terms) -> Bool {
+  claim result == match role {
+    :resumed => @can_resume(next, terms)
+    :simulcast => @can_simulcast(next, terms)
+    :free_repeat | :new_run => false
+  }
+
   // Where the contract counts channels as one, a channel that starts at the same moment joins in.
   claim if role is :simulcast
       and terms.simulcast is :one_run

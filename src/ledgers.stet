@@ -152,18 +152,22 @@ fn charge(edit accounts: List<Account>, next: Transmission) -> Reason? {
   claim every i in 0..accounts.size { accounts[i].has_same_grant((old accounts)[i]) }
 
   // It's refused only if no license has room for it, and costs a run only if none has it for free.
-  spec is_free = any account in old accounts {
-    account.accepts(next, :resumed)
-      or account.accepts(next, :simulcast)
-      or account.accepts(next, :free_repeat)
+  spec is_joined = any account in old accounts {
+    account.can_resume(next) or account.can_simulcast(next)
   }
 
-  spec has_run = any account in old accounts { account.accepts(next, :new_run) }
+  spec is_free = is_joined or any account in old accounts { account.can_repeat(next) }
+  spec has_run = any account in old accounts { account.can_spend(next) }
 
   claim (result is none) == (is_free or has_run)
   claim accounts.sum(account => account.runs.size)
     == (old accounts).sum(account => account.runs.size)
       + if has_run and not is_free { 1 } else { 0 }
+
+  // A resumed part or a shared channel doesn't use a free repeat either.
+  claim accounts.sum(account => account.airing_count())
+    == (old accounts).sum(account => account.airing_count())
+      + if result is none and not is_joined { 1 } else { 0 }
 
   (at, role) = cheapest_place(accounts, next) else return nearest_miss(accounts, next)
   accounts[at].add(next, role)

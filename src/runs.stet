@@ -28,7 +28,30 @@ pub spec fn Run.follows(self, terms: Terms) -> Bool {
     and every airing in @airings { airing.follows(terms) and airing.counts_channels(terms) }
 }
 
+pub spec fn Run.can_resume(self, next: Transmission, terms: Terms) -> Bool {
+  any airing in @airings { airing.can_resume(next, terms) }
+}
+
+pub spec fn Run.can_simulcast(self, next: Transmission, terms: Terms) -> Bool {
+  any airing in @airings { airing.can_simulcast(next, terms) }
+}
+
+// The run has a free repeat left, and this starts after the opening and within its window.
+pub spec fn Run.can_repeat(self, next: Transmission, terms: Terms) -> Bool {
+  spec opening = @airings[0].transmissions[0].on_air
+  @airings.size <= terms.free_repeats.count
+    and opening.end <= next.on_air.start
+    and next.on_air.start - opening.start <= terms.free_repeats.window
+}
+
 pub fn Run.accepts(self, next: Transmission, role: Role, terms: Terms) -> Bool {
+  claim result == match role {
+    :resumed => @can_resume(next, terms)
+    :simulcast => @can_simulcast(next, terms)
+    :free_repeat => @can_repeat(next, terms)
+    :new_run => false
+  }
+
   match role {
     :resumed | :simulcast => @airings.any(airing => airing.accepts(next, role, terms))
     :free_repeat => @has_free_repeat_at(next.on_air.start, terms)
@@ -43,6 +66,7 @@ pub fn Run.add(edit self, take next: Transmission, role: Role, terms: Terms) {
   }
 
   claim if (old self).follows(terms) { @follows(terms) }
+  claim @airings.size == old @airings.size + if role is :free_repeat { 1 } else { 0 }
 
   match @airings.find_where(airing => airing.accepts(next, role, terms)) {
     some(at) => @airings[at].add(next, role, terms)

@@ -4,6 +4,8 @@
 SPEC.md is silent on these. Each has the answer that the program gives today.
 - **How is an interruption recognized?** The log marks the part that was cut off. Guessing from
   lengths could pass a real repeat off as free. A program that moves to another channel isn't joined.
+- **Is a channel simultaneous if it starts along with a resumed part?** No, only with an airing's
+  first part. It's an airing of its own, and so may be a free repeat, even under `per_channel`.
 - **Is an airing licensed if it runs past the last midnight?** No. All of a transmission has to be
   within one license's dates, even if a renewal starts at that midnight. Contracts whose day ends at
   06:00 would need a new clause.

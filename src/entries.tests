@@ -27,3 +27,27 @@ test "the same log costs a run more where each channel counts" {
     :unlicensed(:no_runs_left),
   ]
 }
+
+fn with_repeats(simulcast: licenses.Simulcast, log: [Transmission]) -> List<Standing> {
+  terms = Terms { ..plain_terms(), simulcast, free_repeats: FreeRepeats { count: 2, window: 48h } }
+  list(ledgers.fold([license("A", terms)], log)).map(entry => entry.standing)
+}
+
+test "where each channel counts, a second one costs a run although free repeats are left" {
+  expect with_repeats(:per_channel, [sent("TV1", 0h), sent("TV2", each(0m, 5m, 59m))])
+    == [:in_run(name("A"), 1, :new_run), :in_run(name("A"), 2, :new_run)]
+}
+
+test "a repeat on two channels uses a repeat for each, unless the contract counts them as one" {
+  log = [sent("TV1", 0h), sent("TV1", 10h), sent("TV2", 10h), sent("TV1", 20h)]
+  expect with_repeats(:per_channel, log)[2..]
+    == [:in_run(name("A"), 1, :free_repeat), :in_run(name("A"), 2, :new_run)]
+  expect with_repeats(:one_run, log)[2..]
+    == [:in_run(name("A"), 1, :simulcast), :in_run(name("A"), 1, :free_repeat)]
+}
+
+test "a channel that starts along with a resumed part is an airing of its own" {
+  log = [cut_off("TV1", 0h), sent("TV1", 1h), sent("TV2", 1h)]
+  expect with_repeats(each(licenses.Simulcast.all), log)[1..]
+    == [:in_run(name("A"), 1, :resumed), :in_run(name("A"), 1, :free_repeat)]
+}

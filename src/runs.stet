@@ -23,8 +23,20 @@ pub spec fn Run.keeps_repeat_window(self, terms: Terms) -> Bool {
   }
 }
 
+// Where each channel counts by itself, one that goes out along with the opening is no part of this
+// run: neither a simulcast, nor a free repeat, nor a resumed part of either.
+pub spec fn Run.counts_channels(self, terms: Terms) -> Bool {
+  spec opening = @airings[0].transmissions[0]
+  terms.simulcast is :one_run or every airing in @airings {
+    every sent in airing.transmissions {
+      sent.channel.key == opening.channel.key or sent.on_air.start >= opening.on_air.end
+    }
+  }
+}
+
 pub spec fn Run.follows(self, terms: Terms) -> Bool {
   @keeps_repeat_window(terms)
+    and @counts_channels(terms)
     and every airing in @airings { airing.follows(terms) and airing.counts_channels(terms) }
 }
 

@@ -1,4 +1,6 @@
 // Folds transmissions into the runs of each license. This is where a user of the library starts.
+part proofs/ledgers
+
 import ./accounts { Account, Reason }
 import ./calendar
 import ./licenses { License }
@@ -10,6 +12,7 @@ pub type Ledger {
   pub readonly accounts: Map<EpisodeKey, List<Account>>,
   pub readonly unlicensed: List<Unlicensed> = [],
 }
+  claim are_filed(@accounts)
 
 pub data Unlicensed { transmission: Transmission, reason: Reason }
 
@@ -40,13 +43,25 @@ pub spec fn copies_in(accounts: [Account], wanted: Transmission) -> Int {
   accounts.sum(account => account.copies_of(wanted))
 }
 
+// Each account is under its own episode, where no other has the same license.
+pub spec fn are_filed(accounts: Map<EpisodeKey, List<Account>>) -> Bool {
+  every key, held in accounts {
+    held.all_distinct(account => account.license.key) and every account in held {
+      (account.episode.series.key, account.episode.name.key) == key
+    }
+  }
+}
+
+pub spec fn is_from(account: Account, license: License) -> Bool {
+  account.license == license.id
+    and account.terms == license.terms
+    and account.episode.series == license.series
+}
+
 // An account keeps to its own terms, so those have to be the terms of a license for its episode.
 pub spec fn is_granted(account: Account, licenses: [License]) -> Bool {
   any license in licenses {
-    account.license == license.id
-      and account.terms == license.terms
-      and account.episode.series == license.series
-      and license.episodes.has(account.episode.name)
+    is_from(account, license) and license.episodes.has(account.episode.name)
   }
 }
 
@@ -54,6 +69,36 @@ pub spec fn are_granted(accounts: Map<EpisodeKey, List<Account>>, licenses: [Lic
   every _, held in accounts {
     every account in held { is_granted(account, licenses) }
   }
+}
+
+pub spec fn has_account(
+  accounts: Map<EpisodeKey, List<Account>>,
+  license: License,
+  episode: Name,
+) -> Bool {
+  accounts.get((license.series.key, episode.key)) is some(held)
+    and any account in held { is_from(account, license) }
+}
+
+pub spec fn are_complete(accounts: Map<EpisodeKey, List<Account>>, licenses: [License]) -> Bool {
+  every license in licenses {
+    every episode in license.episodes { has_account(accounts, license, episode) }
+  }
+}
+
+// The runs that a license has spent on an episode, wherever in the ledger they are.
+pub spec fn Ledger.runs_used(self, license: License, episode: Name) -> Int {
+  @accounts.values().sum(held => runs_in(held, license, episode))
+}
+
+pub spec fn runs_in(accounts: [Account], license: License, episode: Name) -> Int {
+  accounts.sum(account => if is_named(account, license, episode) { account.runs.size } else { 0 })
+}
+
+pub spec fn is_named(account: Account, license: License, episode: Name) -> Bool {
+  account.license.key == license.id.key
+    and account.episode.series.key == license.series.key
+    and account.episode.name.key == episode.key
 }
 
 // The transmissions may come in any order.
@@ -64,17 +109,32 @@ pub fn fold(licenses: [License], transmissions: [Transmission]) -> Ledger {
   }
 
   claim if succeeds { are_granted(result.accounts, licenses) }
+  claim if succeeds { are_complete(result.accounts, licenses) }
+
+  // No episode uses more runs than its license bought.
+  claim if succeeds {
+    every license in licenses {
+      every episode in license.episodes { result.runs_used(license, episode) <= license.terms.runs }
+    }
+  }
 
   var ledger = Ledger { accounts: open_accounts(licenses) }
   ordered = transmissions.sorted_by(sent => sent.order())
   refuse_overlaps(ordered)
   for at, next in ordered {
     invariant are_granted(ledger.accounts, licenses)
+    invariant are_complete(ledger.accounts, licenses)
     invariant every wanted: Transmission {
       ledger.copies_of(wanted) == ordered[..at].count_of(wanted)
     }
 
     ledger.record(next)
+  }
+
+  prove every license in licenses {
+    every episode in license.episodes { ledger.runs_used(license, episode) <= license.terms.runs }
+  } by {
+    keeps_to_runs_bought(ledger, license, episode)
   }
 
   ledger
@@ -90,12 +150,20 @@ fn open_accounts(licenses: [License]) -> Map<EpisodeKey, List<Account>> {
     }
   }
 
-  var accounts = Map<EpisodeKey, List<Account>>()
-  for license in licenses.sorted_by(each => each.terms.period.end) {
-    invariant are_granted(accounts, licenses)
+  claim if succeeds { are_filed(result) and are_complete(result, licenses) }
 
-    for name in license.episodes {
+  var accounts = Map<EpisodeKey, List<Account>>()
+  ordered = licenses.sorted_by(each => each.terms.period.end)
+  for done, license in ordered {
+    invariant are_granted(accounts, licenses)
+    invariant are_filed(accounts)
+    invariant are_complete(accounts, ordered[..done])
+
+    for at, name in license.episodes {
       invariant are_granted(accounts, licenses)
+      invariant are_filed(accounts)
+      invariant are_complete(accounts, ordered[..done])
+      invariant every episode in license.episodes[..at] { has_account(accounts, license, episode) }
 
       episode = Episode { series: license.series, name }
       edit held = accounts.get_or_insert(episode.key(), [])
@@ -130,6 +198,10 @@ fn Ledger.record(edit self, next: Transmission) {
 
   claim every licenses: List<License> {
     if are_granted(old @accounts, licenses) { are_granted(@accounts, licenses) }
+  }
+
+  claim every licenses: List<License> {
+    if are_complete(old @accounts, licenses) { are_complete(@accounts, licenses) }
   }
 
   refusal: Reason? = if edit @accounts.get(next.episode.key()) is some(held) {

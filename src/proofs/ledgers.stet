@@ -1,0 +1,27 @@
+// Lemmas for the claims of ledgers.stet.
+part of ledgers
+
+// Only one list can have the license's account, and only one account in that list is the license's.
+proof fn keeps_to_runs_bought(ledger: Ledger, license: License, episode: Name) {
+  require has_account(ledger.accounts, license, episode)
+  claim ledger.runs_used(license, episode) <= license.terms.runs
+
+  spec key = (license.series.key, episode.key)
+  spec lists = ledger.accounts.values()
+  if ledger.accounts.keys().find_where(each => each == key) is some(place) {
+    only_term(lists, place, held => runs_in(held, license, episode))
+    spec held = lists[place]
+    if held.find_where(account => is_from(account, license)) is some(at) {
+      only_term(held, at, account => if is_named(account, license, episode) {
+        account.runs.size
+      } else {
+        0
+      })
+    }
+  }
+}
+
+proof fn only_term<T: Exact>(items: [T], at: Int, term: fn(T) -> Int) {
+  require 0 <= at < items.size, every i in 0..items.size { i == at or term(items[i]) == 0 }
+  claim items.sum(term) == term(items[at])
+}

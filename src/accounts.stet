@@ -62,6 +62,14 @@ pub spec fn Account.can_spend(self, next: Transmission) -> Bool {
   is_covered(next, @episode, @terms) and @runs.size < @terms.runs
 }
 
+pub spec fn Account.is_free_for(self, next: Transmission) -> Bool {
+  @can_resume(next) or @can_simulcast(next) or @can_repeat(next)
+}
+
+pub spec fn Account.has_room_for(self, next: Transmission) -> Bool {
+  @is_free_for(next) or @can_spend(next)
+}
+
 pub fn Account.new(take license: Name, take episode: Episode, take terms: Terms) -> Account {
   Account { license, episode, terms }
 }
@@ -110,6 +118,13 @@ pub fn Account.add(edit self, take next: Transmission, role: Role) {
   claim @runs.size == old @runs.size + if role is :new_run { 1 } else { 0 }
   claim @airing_count()
     == (old self).airing_count() + if role is :new_run | :free_repeat { 1 } else { 0 }
+
+  // It makes no room for anything that started before it.
+  claim every earlier: Transmission {
+    if earlier.on_air.start <= (old next).on_air.start and @has_room_for(earlier) {
+      (old self).has_room_for(earlier)
+    }
+  }
 
   // The earliest run goes first, since its repeat window is the first to close.
   match @runs.find_where(run => run.accepts(next, role, @terms)) {

@@ -90,6 +90,12 @@ pub fn Airing.add(edit self, take next: Transmission, role: Role, terms: Terms) 
   claim @transmissions == old @transmissions + [old next]
   claim if (old self).follows(terms) { @follows(terms) }
   claim if (old self).counts_channels(terms) { @counts_channels(terms) }
+  claim every earlier: Transmission {
+    if earlier.on_air.start <= (old next).on_air.start {
+      (not @can_resume(earlier, terms) or (old self).can_resume(earlier, terms))
+        and (not @can_simulcast(earlier, terms) or (old self).can_simulcast(earlier, terms))
+    }
+  }
 
   @transmissions.push(next)
 }

@@ -101,6 +101,12 @@ pub spec fn is_named(account: Account, license: License, episode: Name) -> Bool 
     and account.episode.name.key == episode.key
 }
 
+pub spec fn Ledger.has_room_for(self, sent: Transmission) -> Bool {
+  any _, held in @accounts {
+    any account in held { account.has_room_for(sent) }
+  }
+}
+
 // The transmissions may come in any order.
 pub fn fold(licenses: [License], transmissions: [Transmission]) -> Ledger {
   // Each transmission ends up in exactly one place, and none is made up.
@@ -118,6 +124,11 @@ pub fn fold(licenses: [License], transmissions: [Transmission]) -> Ledger {
     }
   }
 
+  // Nothing is called unlicensed while a license has room for it, whether free or as a run.
+  claim if succeeds {
+    every refused in result.unlicensed { not result.has_room_for(refused.transmission) }
+  }
+
   var ledger = Ledger { accounts: open_accounts(licenses) }
   ordered = transmissions.sorted_by(sent => sent.order())
   refuse_overlaps(ordered)
@@ -126,6 +137,10 @@ pub fn fold(licenses: [License], transmissions: [Transmission]) -> Ledger {
     invariant are_complete(ledger.accounts, licenses)
     invariant every wanted: Transmission {
       ledger.copies_of(wanted) == ordered[..at].count_of(wanted)
+    }
+
+    invariant every refused in ledger.unlicensed {
+      ordered[..at].has(refused.transmission) and not ledger.has_room_for(refused.transmission)
     }
 
     ledger.record(next)
@@ -204,6 +219,21 @@ fn Ledger.record(edit self, next: Transmission) {
     if are_complete(old @accounts, licenses) { are_complete(@accounts, licenses) }
   }
 
+  // It's unlicensed just when no account in the whole ledger has room for it.
+  claim if (old self).has_room_for(next) {
+    @unlicensed == old @unlicensed
+  } else {
+    any reason: Reason {
+      @unlicensed == old @unlicensed + [Unlicensed { transmission: next, reason }]
+    }
+  }
+
+  claim every earlier: Transmission {
+    if earlier.on_air.start <= next.on_air.start and @has_room_for(earlier) {
+      (old self).has_room_for(earlier)
+    }
+  }
+
   refusal: Reason? = if edit @accounts.get(next.episode.key()) is some(held) {
     charge(edit held, next)
   } else {
@@ -240,6 +270,14 @@ fn charge(edit accounts: List<Account>, next: Transmission) -> Reason? {
   claim accounts.sum(account => account.airing_count())
     == (old accounts).sum(account => account.airing_count())
       + if result is none and not is_joined { 1 } else { 0 }
+
+  claim every i in 0..accounts.size {
+    every earlier: Transmission {
+      if earlier.on_air.start <= next.on_air.start and accounts[i].has_room_for(earlier) {
+        (old accounts)[i].has_room_for(earlier)
+      }
+    }
+  }
 
   (at, role) = cheapest_place(accounts, next) else return nearest_miss(accounts, next)
   accounts[at].add(next, role)

@@ -56,6 +56,10 @@ pub spec fn Run.can_repeat(self, next: Transmission, terms: Terms) -> Bool {
     and next.on_air.start - opening.start <= terms.free_repeats.window
 }
 
+pub spec fn Run.is_free_for(self, next: Transmission, terms: Terms) -> Bool {
+  @can_resume(next, terms) or @can_simulcast(next, terms) or @can_repeat(next, terms)
+}
+
 pub fn Run.accepts(self, next: Transmission, role: Role, terms: Terms) -> Bool {
   claim result == match role {
     :resumed => @can_resume(next, terms)
@@ -79,6 +83,11 @@ pub fn Run.add(edit self, take next: Transmission, role: Role, terms: Terms) {
 
   claim if (old self).follows(terms) { @follows(terms) }
   claim @airings.size == old @airings.size + if role is :free_repeat { 1 } else { 0 }
+  claim every earlier: Transmission {
+    if earlier.on_air.start <= (old next).on_air.start and @is_free_for(earlier, terms) {
+      (old self).is_free_for(earlier, terms)
+    }
+  }
 
   match @airings.find_where(airing => airing.accepts(next, role, terms)) {
     some(at) => @airings[at].add(next, role, terms)

@@ -14,7 +14,9 @@ SPEC.md is silent on these. Each has the answer that the program gives today.
   contract's `opened_by` says otherwise.
 - **Which license pays when several could?** One that makes the transmission free, then the one that
   ends first, then the first entered. It doesn't look ahead, so where licenses have different
-  channels, another choice might have avoided a later breach.
+  channels, another choice might have avoided a later breach. That goes for a simulcast too: its
+  first channel may spend one license's run, although the license that pays for its second channel
+  would have covered both. Rule 5 is judged by what has been counted so far.
 
 ## Rules that must always hold
 1. Every transmission belongs to exactly one run, or is reported as unlicensed.

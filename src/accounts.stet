@@ -70,6 +70,29 @@ pub spec fn Account.has_room_for(self, next: Transmission) -> Bool {
   @is_free_for(next) or @can_spend(next)
 }
 
+pub spec fn Account.has_spent_on(self, sent: Transmission) -> Bool {
+  any run in @runs { run.airings[0].transmissions[0] == sent }
+}
+
+// A run that began earlier would take it for free. One that begins at the same moment may have been
+// counted after it.
+pub spec fn Account.has_earlier_run_for(self, sent: Transmission) -> Bool {
+  is_covered(sent, @episode, @terms) and any run in @runs {
+    run.airings[0].transmissions[0].on_air.start < sent.on_air.start
+      and run.is_free_for(sent, @terms)
+  }
+}
+
+// Counting a transmission makes no room for one that started by then.
+pub spec fn Account.gains_no_room(self, before: Account, until: Moment) -> Bool {
+  every sent: Transmission {
+    if sent.on_air.start <= until {
+      (before.has_room_for(sent) or not @has_room_for(sent))
+        and (before.has_earlier_run_for(sent) or not @has_earlier_run_for(sent))
+    }
+  }
+}
+
 pub fn Account.new(take license: Name, take episode: Episode, take terms: Terms) -> Account {
   Account { license, episode, terms }
 }
@@ -119,11 +142,10 @@ pub fn Account.add(edit self, take next: Transmission, role: Role) {
   claim @airing_count()
     == (old self).airing_count() + if role is :new_run | :free_repeat { 1 } else { 0 }
 
-  // It makes no room for anything that started before it.
-  claim every earlier: Transmission {
-    if earlier.on_air.start <= (old next).on_air.start and @has_room_for(earlier) {
-      (old self).has_room_for(earlier)
-    }
+  claim @gains_no_room(old self, (old next).on_air.start)
+  claim every sent: Transmission {
+    @has_spent_on(sent)
+      == ((old self).has_spent_on(sent) or (role is :new_run and sent == old next))
   }
 
   // The earliest run goes first, since its repeat window is the first to close.

@@ -107,6 +107,24 @@ pub spec fn Ledger.has_room_for(self, sent: Transmission) -> Bool {
   }
 }
 
+pub spec fn Ledger.is_free_for(self, sent: Transmission) -> Bool {
+  any _, held in @accounts {
+    any account in held { account.is_free_for(sent) }
+  }
+}
+
+pub spec fn Ledger.has_earlier_run_for(self, sent: Transmission) -> Bool {
+  any _, held in @accounts {
+    any account in held { account.has_earlier_run_for(sent) }
+  }
+}
+
+pub spec fn Ledger.has_spent_on(self, sent: Transmission) -> Bool {
+  any _, held in @accounts {
+    any account in held { account.has_spent_on(sent) }
+  }
+}
+
 // The transmissions may come in any order.
 pub fn fold(licenses: [License], transmissions: [Transmission]) -> Ledger {
   // Each transmission ends up in exactly one place, and none is made up.
@@ -129,6 +147,13 @@ pub fn fold(licenses: [License], transmissions: [Transmission]) -> Ledger {
     every refused in result.unlicensed { not result.has_room_for(refused.transmission) }
   }
 
+  // No run is spent on a transmission while an earlier run has a free place for it.
+  claim if succeeds {
+    every sent: Transmission {
+      not (result.has_spent_on(sent) and result.has_earlier_run_for(sent))
+    }
+  }
+
   var ledger = Ledger { accounts: open_accounts(licenses) }
   ordered = transmissions.sorted_by(sent => sent.order())
   refuse_overlaps(ordered)
@@ -141,6 +166,12 @@ pub fn fold(licenses: [License], transmissions: [Transmission]) -> Ledger {
 
     invariant every refused in ledger.unlicensed {
       ordered[..at].has(refused.transmission) and not ledger.has_room_for(refused.transmission)
+    }
+
+    invariant every sent: Transmission {
+      if ledger.has_spent_on(sent) {
+        ordered[..at].has(sent) and not ledger.has_earlier_run_for(sent)
+      }
     }
 
     ledger.record(next)
@@ -234,6 +265,19 @@ fn Ledger.record(edit self, next: Transmission) {
     }
   }
 
+  // A run is spent on it just when it's free under no license, and one has a run left.
+  spec is_spent = (old self).has_room_for(next) and not (old self).is_free_for(next)
+
+  claim every sent: Transmission {
+    @has_spent_on(sent) == ((old self).has_spent_on(sent) or (is_spent and sent == next))
+  }
+
+  claim every earlier: Transmission {
+    if earlier.on_air.start <= next.on_air.start and @has_earlier_run_for(earlier) {
+      (old self).has_earlier_run_for(earlier)
+    }
+  }
+
   refusal: Reason? = if edit @accounts.get(next.episode.key()) is some(held) {
     charge(edit held, next)
   } else {
@@ -272,11 +316,13 @@ fn charge(edit accounts: List<Account>, next: Transmission) -> Reason? {
       + if result is none and not is_joined { 1 } else { 0 }
 
   claim every i in 0..accounts.size {
-    every earlier: Transmission {
-      if earlier.on_air.start <= next.on_air.start and accounts[i].has_room_for(earlier) {
-        (old accounts)[i].has_room_for(earlier)
-      }
-    }
+    accounts[i].gains_no_room((old accounts)[i], next.on_air.start)
+  }
+
+  claim every sent: Transmission {
+    accounts.any(account => account.has_spent_on(sent))
+      == ((old accounts).any(account => account.has_spent_on(sent))
+        or (has_run and not is_free and sent == next))
   }
 
   (at, role) = cheapest_place(accounts, next) else return nearest_miss(accounts, next)

@@ -57,3 +57,12 @@ test "an episode that a channel has twice at once is refused" {
   expect fold([], [sent("TV1", 0h), sent("tv1", each(0m, 59m))]) fails :overlap(_, _)
   expect fold([], [sent("TV1", 0h), sent("TV1", 1h)]).unlicensed.size == 2
 }
+
+test "the choice of license doesn't look ahead, even to a channel that starts at the same moment" {
+  both = license("B", Terms { ..plain_terms(), simulcast: :one_run })
+  log = [sent("TV1", 0h), sent("TV2", 0h)]
+  first_only = license("A", Terms { ..plain_terms(), channels: [name("TV1")] })
+  second_only = license("A", Terms { ..plain_terms(), channels: [name("TV2")] })
+  expect fold([first_only, both], log).left("1") == ["A 1", "B 1"]
+  expect fold([second_only, both], log).left("1") == ["A 2", "B 1"]
+}

@@ -82,6 +82,7 @@ pub fn Run.add(edit self, take next: Transmission, role: Role, terms: Terms) {
   }
 
   claim if (old self).follows(terms) { @follows(terms) }
+  claim @airings[0].transmissions[0] == (old @airings)[0].transmissions[0]
   claim @airings.size == old @airings.size + if role is :free_repeat { 1 } else { 0 }
   claim every earlier: Transmission {
     if earlier.on_air.start <= (old next).on_air.start and @is_free_for(earlier, terms) {

@@ -33,6 +33,35 @@ Conflict is Shown {
   }
 }
 
+// Some license has an episode twice, in one entry or in two that have the same id.
+pub spec fn has_double_listing(licenses: [License]) -> Bool {
+  any i, license in licenses {
+    not license.episodes.all_distinct(episode => episode.key)
+      or any j in 0..i { share_listing(licenses[j], license) }
+  }
+}
+
+pub spec fn share_listing(a: License, b: License) -> Bool {
+  a.id.key == b.id.key and a.series.key == b.series.key and any episode in a.episodes {
+    any other in b.episodes { other.key == episode.key }
+  }
+}
+
+// Some channel has an episode twice at once.
+pub spec fn has_overlap(transmissions: [Transmission]) -> Bool {
+  any i, sent in transmissions {
+    any j in 0..i { overlaps(transmissions[j], sent) }
+  }
+}
+
+pub spec fn overlaps(a: Transmission, b: Transmission) -> Bool {
+  a.episode.series.key == b.episode.series.key
+    and a.episode.name.key == b.episode.name.key
+    and a.channel.key == b.channel.key
+    and a.on_air.start < b.on_air.end
+    and b.on_air.start < a.on_air.end
+}
+
 // How many times a transmission is in a run, or listed as unlicensed.
 pub spec fn Ledger.copies_of(self, wanted: Transmission) -> Int {
   @accounts.values().sum(held => copies_in(held, wanted))
@@ -127,6 +156,9 @@ pub spec fn Ledger.has_spent_on(self, sent: Transmission) -> Bool {
 
 // The transmissions may come in any order.
 pub fn fold(licenses: [License], transmissions: [Transmission]) -> Ledger {
+  // It refuses every double entry, and nothing else.
+  claim fails == (has_double_listing(licenses) or has_overlap(transmissions))
+
   // Each transmission ends up in exactly one place, and none is made up.
   claim if succeeds {
     every wanted: Transmission { result.copies_of(wanted) == transmissions.count_of(wanted) }
@@ -156,6 +188,7 @@ pub fn fold(licenses: [License], transmissions: [Transmission]) -> Ledger {
 
   var ledger = Ledger { accounts: open_accounts(licenses) }
   ordered = transmissions.sorted_by(sent => sent.order())
+  prove has_overlap(ordered) == has_overlap(transmissions)
   refuse_overlaps(ordered)
   for at, next in ordered {
     invariant are_granted(ledger.accounts, licenses)
@@ -174,6 +207,8 @@ pub fn fold(licenses: [License], transmissions: [Transmission]) -> Ledger {
       }
     }
 
+    // This is where the order of time matters.
+    prove every sent in ordered[..at] { sent.on_air.start <= next.on_air.start }
     ledger.record(next)
   }
 
@@ -190,23 +225,44 @@ pub fn fold(licenses: [License], transmissions: [Transmission]) -> Ledger {
 pub fn Ledger.all_accounts(self) -> List<Account> { @accounts.values().flat_map(held => held) }
 
 fn open_accounts(licenses: [License]) -> Map<EpisodeKey, List<Account>> {
+  claim fails == has_double_listing(licenses)
   claim if succeeds {
     every _, held in result {
       every account in held { account.runs.is_empty() }
     }
   }
 
-  claim if succeeds { are_filed(result) and are_complete(result, licenses) }
+  claim if succeeds { are_filed(result) }
+  claim if succeeds {
+    are_granted(result, licenses) and are_complete(result, licenses)
+  }
 
   var accounts = Map<EpisodeKey, List<Account>>()
   ordered = licenses.sorted_by(each => each.terms.period.end)
+  prove has_double_listing(ordered) == has_double_listing(licenses)
   for done, license in ordered {
-    invariant are_granted(accounts, licenses)
+    invariant not has_double_listing(ordered[..done])
+    invariant are_granted(accounts, ordered[..done])
     invariant are_filed(accounts)
     invariant are_complete(accounts, ordered[..done])
 
     for at, name in license.episodes {
-      invariant are_granted(accounts, licenses)
+      invariant license.episodes[..at].all_distinct(episode => episode.key)
+      invariant every earlier in ordered[..done] {
+        if earlier.id.key == license.id.key and earlier.series.key == license.series.key {
+          every a in earlier.episodes {
+            every b in license.episodes[..at] { a.key != b.key }
+          }
+        }
+      }
+
+      invariant every _, held in accounts {
+        every account in held {
+          is_granted(account, ordered[..done])
+            or (is_from(account, license) and license.episodes[..at].has(account.episode.name))
+        }
+      }
+
       invariant are_filed(accounts)
       invariant are_complete(accounts, ordered[..done])
       invariant every episode in license.episodes[..at] { has_account(accounts, license, episode) }
@@ -226,8 +282,20 @@ fn open_accounts(licenses: [License]) -> Map<EpisodeKey, List<Account>> {
 
 // A channel can't show an episode twice at once.
 fn refuse_overlaps(ordered: [Transmission]) {
+  proved require every i in 0..ordered.size {
+    every j in 0..i { ordered[j].on_air.start <= ordered[i].on_air.start }
+  }
+
+  claim fails == has_overlap(ordered)
+
   var latest = Map<(EpisodeKey, Text), Int>()
   for at, next in ordered {
+    invariant not has_overlap(ordered[..at])
+    invariant every slot, index in latest { 0 <= index < at and slot_of(ordered[index]) == slot }
+    invariant every sent in ordered[..at] {
+      latest.get(slot_of(sent)) is some(index) and sent.on_air.end <= ordered[index].on_air.end
+    }
+
     key = (next.episode.key(), next.channel.key)
     if latest.get(key) is some(before) and next.on_air.start < ordered[before].on_air.end {
       fail Conflict.overlap(ordered[before], next)
@@ -272,6 +340,7 @@ fn Ledger.record(edit self, next: Transmission) {
     @has_spent_on(sent) == ((old self).has_spent_on(sent) or (is_spent and sent == next))
   }
 
+  claim if is_spent { not @has_earlier_run_for(next) }
   claim every earlier: Transmission {
     if earlier.on_air.start <= next.on_air.start and @has_earlier_run_for(earlier) {
       (old self).has_earlier_run_for(earlier)

@@ -66,3 +66,9 @@ test "the choice of license doesn't look ahead, even to a channel that starts at
   expect fold([first_only, both], log).left("1") == ["A 1", "B 1"]
   expect fold([second_only, both], log).left("1") == ["A 2", "B 1"]
 }
+
+test "entries may share an id if they share no episode" {
+  more = License { ..license("A"), episodes: [name("3")] }
+  other_series = License { ..license("A"), series: name("Karppi") }
+  expect fold([license("A"), more, other_series], []).all_accounts().size == 5
+}

@@ -9,6 +9,7 @@ pub data Forecast { ledger: Ledger, breaches: List<Unlicensed> }
 // A breach is usually a proposed transmission. But one that's proposed for earlier than a logged
 // one can take its run, and then the logged one is the breach. What was unlicensed already isn't.
 pub fn check(licenses: [License], logged: [Transmission], proposed: [Transmission]) -> Forecast {
+  claim fails == (ledgers.has_double_listing(licenses) or ledgers.has_overlap(logged + proposed))
   claim if succeeds {
     spec before = ledgers.fold(licenses, logged).unlicensed
     spec after = ledgers.fold(licenses, logged + proposed).unlicensed

@@ -64,8 +64,11 @@ pub spec fn overlaps(a: Transmission, b: Transmission) -> Bool {
 
 // How many times a transmission is in a run, or listed as unlicensed.
 pub spec fn Ledger.copies_of(self, wanted: Transmission) -> Int {
+  @copies_in_runs(wanted) + @unlicensed.count(each => each.transmission == wanted)
+}
+
+pub spec fn Ledger.copies_in_runs(self, wanted: Transmission) -> Int {
   @accounts.values().sum(held => copies_in(held, wanted))
-    + @unlicensed.count(each => each.transmission == wanted)
 }
 
 pub spec fn copies_in(accounts: [Account], wanted: Transmission) -> Int {
@@ -162,6 +165,10 @@ pub fn fold(licenses: [License], transmissions: [Transmission]) -> Ledger {
   // Each transmission ends up in exactly one place, and none is made up.
   claim if succeeds {
     every wanted: Transmission { result.copies_of(wanted) == transmissions.count_of(wanted) }
+  }
+
+  claim if succeeds {
+    every refused in result.unlicensed { transmissions.has(refused.transmission) }
   }
 
   claim if succeeds { are_granted(result.accounts, licenses) }

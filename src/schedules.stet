@@ -20,8 +20,34 @@ pub fn check(licenses: [License], logged: [Transmission], proposed: [Transmissio
     }
   }
 
+  claim if succeeds {
+    identical(result.ledger, ledgers.fold(licenses, logged + proposed))
+  }
+
+  // If a schedule passes, each of its transmissions is in a run once it has aired.
+  claim if succeeds and result.breaches.is_empty() {
+    every planned in proposed { result.ledger.copies_in_runs(planned) > 0 }
+  }
+
   known = Set.of(ledgers.fold(licenses, logged).unlicensed.map(each => each.transmission))
   ledger = ledgers.fold(licenses, logged + proposed)
   breaches = ledger.unlicensed.filter(each => not known.has(each.transmission))
+  prove every planned in proposed { not logged.has(planned) } by {
+    is_not_logged(logged, proposed, planned)
+  }
+
+  prove every planned in proposed { not known.has(planned) }
+  prove every planned in proposed { ledger.copies_of(planned) > 0 }
   Forecast { ledger, breaches }
+}
+
+// A transmission that was both logged and proposed would overlap itself.
+proof fn is_not_logged(logged: [Transmission], proposed: [Transmission], planned: Transmission) {
+  require not ledgers.has_overlap(logged + proposed)
+  claim not (logged.has(planned) and proposed.has(planned))
+
+  if logged.find(planned) is some(i) and proposed.find(planned) is some(j) {
+    spec all = logged + proposed
+    prove ledgers.overlaps(all[i], all[logged.size + j])
+  }
 }

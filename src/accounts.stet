@@ -13,6 +13,9 @@ pub type Account {
 }
   claim @runs.size <= @terms.runs
   claim every run in @runs { run.follows(@terms) }
+  claim every run in @runs {
+    @terms.period.start <= run.airings[0].transmissions[0].on_air.start
+  }
   claim every sent: Transmission {
     if @runs.sum(run => run.copies_of(sent)) > 0 { is_covered(sent, @episode, @terms) }
   }

@@ -7,6 +7,20 @@ pub spec fn is_open(periods: [Period], moment: Moment) -> Bool {
   any period in periods { period.start <= moment < period.end }
 }
 
+// Runs and their airings are counted from 0 here, so an airing after 0 is a free repeat.
+pub spec fn opens_window(opener: Opener, run: Int, airing: Int) -> Bool {
+  match opener {
+    :each_airing => true
+    :each_run => airing == 0
+    :first_run => run == 0 and airing == 0
+  }
+}
+
+// The moment is within the days that follow `start`, whenever the license ends.
+pub spec fn is_in_window(moment: Moment, start: Moment, days: Size) -> Bool {
+  start <= moment and not (calendar.days_after(start, days) is some(end) and end <= moment)
+}
+
 // Returns the periods in order, with windows that overlap or touch joined into one.
 pub fn periods(account: Account) -> List<Period> {
   // Streaming never continues past the license's end, and needs terms that allow it.
@@ -16,15 +30,49 @@ pub fn periods(account: Account) -> List<Period> {
 
   claim if account.terms.streaming is none { result.is_empty() }
 
+  // Until then, it's open exactly during the windows of the airings that the contract names.
+  claim every moment: Moment {
+    if account.terms.streaming is some(streaming) and moment < account.terms.period.end {
+      is_open(result, moment) == any r, run in account.runs {
+        any a, airing in run.airings {
+          opens_window(streaming.opened_by, r, a)
+            and is_in_window(moment, airing.transmissions[0].on_air.start, streaming.days)
+        }
+      }
+    }
+  }
+
+  // Nothing is streamed before the license has begun, or before the episode has aired under it.
+  claim every moment: Moment {
+    if is_open(result, moment) {
+      account.terms.period.start <= moment
+        and any run in account.runs { run.airings[0].transmissions[0].on_air.start <= moment }
+    }
+  }
+
+  claim every i in 1..result.size { result[i - 1].end < result[i].start }
+
   terms = account.terms.streaming else return []
   license_end = account.terms.period.end
-  join(
-    openings(account, terms.opened_by).filter_map(start => window(start, terms.days, license_end))
-  )
+  starts = openings(account, terms.opened_by)
+  prove every start in starts {
+    account.terms.period.start <= start
+      and any run in account.runs { run.airings[0].transmissions[0].on_air.start <= start }
+  }
+
+  join(windows_from(starts, terms.days, license_end))
 }
 
 // A resumed part or a second channel is part of its airing, and opens nothing by itself.
 fn openings(account: Account, opener: Opener) -> List<Moment> {
+  claim every start: Moment {
+    result.has(start) == any r, run in account.runs {
+      any a, airing in run.airings {
+        opens_window(opener, r, a) and airing.transmissions[0].on_air.start == start
+      }
+    }
+  }
+
   airings = match opener {
     :each_airing => account.runs.flat_map(run => run.airings)
     :each_run => account.runs.map(run => run.airings[0])
@@ -34,7 +82,21 @@ fn openings(account: Account, opener: Opener) -> List<Moment> {
   airings.map(airing => airing.first().on_air.start)
 }
 
+fn windows_from(starts: [Moment], days: Size, license_end: Moment) -> List<Period> {
+  claim every moment: Moment {
+    is_open(result, moment)
+      == (moment < license_end and any start in starts { is_in_window(moment, start, days) })
+  }
+
+  starts.filter_map(start => window(start, days, license_end))
+}
+
 fn window(start: Moment, days: Size, license_end: Moment) -> Period? {
+  claim every moment: Moment {
+    (result is some(period) and period.start <= moment < period.end)
+      == (moment < license_end and is_in_window(moment, start, days))
+  }
+
   end = match calendar.days_after(start, days) {
     some(full) => min(full, license_end)
     none => license_end  // The window would outlast the calendar.

@@ -1,5 +1,5 @@
 // Lists a ledger by transmission, and says how each one was counted.
-import ./accounts { Reason }
+import ./accounts { Account, Reason }
 import ./airings { Airing }
 import ./ledgers { Ledger }
 import ./names { Name }
@@ -10,28 +10,77 @@ pub data Entry { transmission: Transmission, standing: Standing }
 // Runs are numbered from 1, for each license and episode.
 pub type Standing = in_run(license: Name, run: Int, role: Role) | unlicensed(Reason)
 
+pub spec fn in_runs(entries: [Entry], wanted: Transmission) -> Int {
+  entries.count(entry => entry.transmission == wanted and entry.standing is :in_run(..))
+}
+
+pub spec fn refusals(entries: [Entry], wanted: Transmission) -> Int {
+  entries.count(entry => entry.transmission == wanted and entry.standing is :unlicensed(_))
+}
+
 // Returns an entry for each transmission, in the order that they started.
 pub fn list(ledger: Ledger) -> List<Entry> {
+  // The list loses nothing, repeats nothing, and agrees with the ledger on what's unlicensed.
+  claim every wanted: Transmission {
+    in_runs(result, wanted) == ledger.copies_in_runs(wanted)
+      and refusals(result, wanted) == ledger.unlicensed.count(each => each.transmission == wanted)
+  }
+
   var entries = ledger.unlicensed.map(each => Entry {
     transmission: each.transmission,
     standing: :unlicensed(each.reason),
   })
 
-  for account in ledger.all_accounts() {
-    for run_index, run in account.runs {
-      for airing_index, airing in run.airings {
-        for at, transmission in airing.transmissions {
-          role = role_of(airing, at, is_repeat: airing_index > 0)
-          entries.push(Entry {
-            transmission,
-            standing: :in_run(account.license, run_index + 1, role),
-          })
+  accounts = ledger.all_accounts()
+  for at, account in accounts {
+    invariant every wanted: Transmission {
+      in_runs(entries, wanted) == ledgers.copies_in(accounts[..at], wanted)
+        and refusals(entries, wanted)
+          == ledger.unlicensed.count(each => each.transmission == wanted)
+    }
+
+    entries.append(list_account(account))
+  }
+
+  entries.sort_by(entry => entry.transmission.order())
+  entries
+}
+
+fn list_account(account: Account) -> List<Entry> {
+  claim every wanted: Transmission {
+    in_runs(result, wanted) == account.copies_of(wanted) and refusals(result, wanted) == 0
+  }
+
+  var entries = List<Entry>()
+  for run_index, run in account.runs {
+    invariant every wanted: Transmission {
+      in_runs(entries, wanted) == account.runs[..run_index].sum(each => each.copies_of(wanted))
+    }
+
+    spec before_run = entries
+    for airing_index, airing in run.airings {
+      invariant every wanted: Transmission {
+        in_runs(entries, wanted)
+          == in_runs(before_run, wanted)
+            + run.airings[..airing_index].sum(each => each.copies_of(wanted))
+      }
+
+      spec before_airing = entries
+      for at, transmission in airing.transmissions {
+        invariant every wanted: Transmission {
+          in_runs(entries, wanted)
+            == in_runs(before_airing, wanted) + airing.transmissions[..at].count_of(wanted)
         }
+
+        role = role_of(airing, at, is_repeat: airing_index > 0)
+        entries.push(Entry {
+          transmission,
+          standing: :in_run(account.license, run_index + 1, role),
+        })
       }
     }
   }
 
-  entries.sort_by(entry => entry.transmission.order())
   entries
 }
 

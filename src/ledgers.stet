@@ -229,7 +229,14 @@ pub fn fold(licenses: [License], transmissions: [Transmission]) -> Ledger {
 }
 
 // Returns the accounts one episode after another.
-pub fn Ledger.all_accounts(self) -> List<Account> { @accounts.values().flat_map(held => held) }
+pub fn Ledger.all_accounts(self) -> List<Account> {
+  claim every wanted: Transmission { copies_in(result, wanted) == @copies_in_runs(wanted) }
+  claim every account: Account {
+    result.has(account) == any _, held in @accounts { held.has(account) }
+  }
+
+  @accounts.values().flat_map(held => held)
+}
 
 fn open_accounts(licenses: [License]) -> Map<EpisodeKey, List<Account>> {
   claim fails == has_double_listing(licenses)

@@ -5,12 +5,14 @@ import ./accounts { Reason }
 import ./entries { Standing }
 import ./ledgers
 import ./licenses { FreeRepeats, License, Opener, Streaming, Terms }
+import ./names { Episode }
 import ./samples
 import ./streaming
 import ./transmissions { Role, Transmission }
 
 data Deal {
   id: Int,
+  series: Int,
   episodes: List<Int>,
   channels: List<Int>,
   start: Int,
@@ -19,28 +21,37 @@ data Deal {
   repeats: Size,
   window: Int,
   is_one_run: Bool,
+  simulcast_limit: Int?,  // These two are none if the contract leaves them to the default.
+  break_limit: Int?,
+  streaming_days: Size?,
   opener: Opener,
 }
 
-data Row { episode: Int, channel: Int, start: Int, end: Int, is_cut: Bool }
+data Row { series: Int, episode: Int, channel: Int, start: Int, end: Int, is_cut: Bool }
 data Counted { row: Row, deal: Int, run: Int, lead: Row, role: Role }
+
+fn has_episode(deal: Deal, row: Row) -> Bool {
+  deal.series == row.series and deal.episodes.has(row.episode)
+}
 
 fn is_in_dates(deal: Deal, row: Row) -> Bool { deal.start <= row.start and row.end <= deal.end }
 
 // Returns every way in which one deal could cover a row.
 fn offers(deal: Deal, history: [Counted], row: Row) -> List<Counted> {
-  if not (deal.episodes.has(row.episode) and deal.channels.has(row.channel)) { return [] }
+  if not (has_episode(deal, row) and deal.channels.has(row.channel)) { return [] }
   if not is_in_dates(deal, row) { return [] }
 
   var found = List<Counted>()
   mine = history.filter(past => past.deal == deal.id and past.row.episode == row.episode)
   for past in mine {
     on_channel = mine.filter(other => other.lead == past.lead and other.row.channel == row.channel)
-    if on_channel.last() == past and past.row.is_cut and row.start <= past.row.end + 180 {
+    is_in_time = row.start <= past.row.end + (deal.break_limit else 180)
+    if on_channel.last() == past and past.row.is_cut and is_in_time {
       found.push(Counted { ..past, row, role: :resumed })
     }
 
-    is_together = row.start <= past.lead.start + 5 and row.start < past.lead.end
+    is_together =
+      row.start <= past.lead.start + (deal.simulcast_limit else 5) and row.start < past.lead.end
     if deal.is_one_run and is_together and on_channel.is_empty() {
       found.push(Counted { ..past, row, role: :simulcast })
     }
@@ -61,7 +72,7 @@ fn offers(deal: Deal, history: [Counted], row: Row) -> List<Counted> {
 }
 
 fn reason(deals: [Deal], row: Row) -> Reason {
-  with_episode = deals.filter(deal => deal.episodes.has(row.episode))
+  with_episode = deals.filter(deal => has_episode(deal, row))
   in_dates = with_episode.filter(deal => is_in_dates(deal, row))
   if with_episode.is_empty() { return :no_license }
   if in_dates.is_empty() { return :outside_dates }
@@ -71,7 +82,7 @@ fn reason(deals: [Deal], row: Row) -> Reason {
 fn model(deals: [Deal], rows: [Row]) -> (List<Standing>, List<Counted>) {
   preferred: List<Role> = [:resumed, :simulcast, :free_repeat, :new_run]
   var standings = List<Standing>(), history = List<Counted>()
-  for row in rows.sorted_by(each => (each.start, each.channel, each.episode)) {
+  for row in rows.sorted_by(each => (each.start, each.channel, each.series, each.episode)) {
     choices = deals.flat_map(deal => offers(deal, history, row))
     best = choices.min_by(
       each => (preferred.find(each.role) else 9, deals[each.deal].end, each.deal, each.run)
@@ -87,7 +98,9 @@ fn model(deals: [Deal], rows: [Row]) -> (List<Standing>, List<Counted>) {
   (standings, history)
 }
 
-// Every deal streams for one day, and the clocks don't change in January.
+// The clocks don't change in January.
+fn streaming_end(deal: Deal, row: Row) -> Int { row.start + (deal.streaming_days else 0) * 24 * 60 }
+
 fn may_stream(deal: Deal, history: [Counted], episode: Int, minute: Int) -> Bool {
   minute < deal.end and history.any(past => {
     opens = match deal.opener {
@@ -99,8 +112,19 @@ fn may_stream(deal: Deal, history: [Counted], episode: Int, minute: Int) -> Bool
     opens
       and past.deal == deal.id
       and past.row.episode == episode
-      and past.row.start <= minute < past.row.start + 24 * 60
+      and past.row.start <= minute < streaming_end(deal, past.row)
   })
+}
+
+fn one_of(edit rng: Rng, choices: [Int]) -> Int { choices[rng.below(choices.size)] }
+
+fn none_or_one_of(edit rng: Rng, choices: [Int]) -> Int? {
+  choices.get(rng.below(choices.size + 1))
+}
+
+// Most of what's drawn is of one series, so that it competes for the same runs.
+fn draw_series(edit rng: Rng) -> Int {
+  if rng.chance(0.15) { 1 } else { 0 }
 }
 
 // Times mostly fall on the hour, so that ties and the exact ends of windows are common.
@@ -108,28 +132,43 @@ fn draw_deal(edit rng: Rng, id: Int) -> Deal {
   start = rng.below(3) * 60
   Deal {
     id,
+    series: draw_series(edit rng),
     episodes: rng.sample([0, 1], Size(1 + rng.below(2))),
     channels: rng.sample([0, 1, 2], Size(1 + rng.below(3))),
     start,
-    end: start + (1 + rng.below(40)) * 60,
+    end: start + (1 + rng.below(one_of(edit rng, [40, 40, 1000]))) * 60,
     runs: Size(rng.below(4)),
     repeats: Size(rng.below(3)),
     window: rng.below(8) * 60,
     is_one_run: rng.chance(0.5),
+    simulcast_limit: none_or_one_of(edit rng, [0, 1, 60]),
+    break_limit: none_or_one_of(edit rng, [0, 55, 600]),
+    streaming_days: none_or_one_of(edit rng, [0, 1, 1, 1, 2, 30]).map(days => Size(days)),
     opener: Opener.all[rng.below(3)],
   }
 }
 
 fn draw_rows(edit rng: Rng) -> List<Row> {
-  hours = 2 + rng.below(20)
+  hours = 2 + rng.below(one_of(edit rng, [20, 20, 20, 80]))
   var rows = List<Row>()
-  for _ in 0..rng.below(30) {
-    start = rng.below(hours) * 60 + [0, 0, 0, 1, 5, 6][rng.below(6)]
-    end = start + [5, 60, 60, 90][rng.below(4)]
-    row = Row { episode: rng.below(2), channel: rng.below(3), start, end, is_cut: rng.chance(0.3) }
+  for _ in 0..rng.below(40) {
+    start = rng.below(hours) * 60 + one_of(edit rng, [0, 0, 0, 1, 5, 6])
+    end = start + one_of(edit rng, [5, 60, 60, 90])
+    row = Row {
+      series: draw_series(edit rng),
+      episode: rng.below(2),
+      channel: rng.below(3),
+      start,
+      end,
+      is_cut: rng.chance(0.3),
+    }
 
     // The library refuses a log with such an overlap, which ledgers.tests covers.
-    same = rows.filter(other => other.episode == row.episode and other.channel == row.channel)
+    same = rows.filter(
+      other => other.series == row.series
+        and other.episode == row.episode
+        and other.channel == row.channel
+    )
     if same.all(other => other.end <= start or end <= other.start) { rows.push(row) }
   }
 
@@ -139,7 +178,7 @@ fn draw_rows(edit rng: Rng) -> List<Row> {
 fn to_license(deal: Deal) -> License {
   License {
     id: samples.name("{deal.id}"),
-    series: samples.name("SORJONEN"),
+    series: samples.name("SERIES {deal.series}"),
     episodes: deal.episodes.map(number => samples.name("{number}")),
     terms: Terms {
       period: samples.period(deal.start * 1m, deal.end * 1m),
@@ -147,7 +186,10 @@ fn to_license(deal: Deal) -> License {
       runs: deal.runs,
       free_repeats: FreeRepeats { count: deal.repeats, window: deal.window * 1m },
       simulcast: if deal.is_one_run { :one_run } else { :per_channel },
-      streaming: Streaming { days: 1, opened_by: deal.opener },
+      simulcast_within: deal.simulcast_limit.map(limit => limit * 1m)
+        else licenses.default_simulcast_within,
+      resume_within: deal.break_limit.map(limit => limit * 1m) else licenses.default_resume_within,
+      streaming: deal.streaming_days.map(days => Streaming { days, opened_by: deal.opener }),
     },
   }
 }
@@ -155,7 +197,10 @@ fn to_license(deal: Deal) -> License {
 fn to_transmission(row: Row) -> Transmission {
   Transmission {
     ..samples.sent("TV{row.channel}", row.start * 1m, (row.end - row.start) * 1m),
-    episode: samples.episode("{row.episode}"),
+    episode: Episode {
+      series: samples.name("Series {row.series}"),
+      name: samples.name("{row.episode}"),
+    },
     is_interrupted: row.is_cut,
   }
 }
@@ -177,7 +222,7 @@ fn compare(seed: Int) -> List<Standing> {
     expect account.runs_left() == deal.runs - mine.count(past => past.role is :new_run)
 
     periods = streaming.periods(account)
-    for edge in rows.flat_map(row => [row.start, row.start + 24 * 60, deal.end]) {
+    for edge in rows.flat_map(row => [row.start, streaming_end(deal, row), deal.end]) {
       for minute in [edge - 1, edge] {
         expect periods.any(period => period.start <= samples.at(minute * 1m) < period.end)
           == may_stream(deal, history, episode, minute)

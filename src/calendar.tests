@@ -1,3 +1,5 @@
+import ./model_clock { day_minutes, midnight, minute_of, reading }
+
 fn utc(text: Str) -> Moment { time.parse(text) else panic("a test's time is valid") }
 fn day(text: Str) -> Date { Date.parse(text) else panic("a test's date is valid") }
 
@@ -48,4 +50,27 @@ test "days are counted by the Finnish clock, and never run long when it changes"
 test "a period of days ends on its last day" {
   last = day(each("2027-01-01", "2027-03-28", "2027-10-31", "9999-12-31"))
   expect whole_days(day("2027-01-01"), last)?.last_day() == last
+}
+
+fn in_2027(minute: Int) -> Moment { utc("2026-12-31T22:00:00Z") + minute * 1m }
+
+test "every day of a year starts and ends as a clock written by hand says" {
+  for number in 0..365 {
+    date = day(model_clock.date_text(midnight(number)))
+    period = Period { start: in_2027(midnight(number)), end: in_2027(midnight(number + 1)) }
+    expect whole_days(date, date) == period and period.last_day() == date
+  }
+}
+
+test "every hour of a year is read, written and counted from as that clock says" {
+  for hour in 0..365 * 24 {
+    for minute in [hour * 60, hour * 60 + 59] {
+      text = model_clock.time_text(minute)
+      expect parse_time(text) == in_2027(minute) and format_time(in_2027(minute)) == text
+      for days in [Size(1), 30] {
+        expect days_after(in_2027(minute), days)
+          == in_2027(minute_of(reading(minute) + days * day_minutes))
+      }
+    }
+  }
 }

@@ -2,9 +2,12 @@
 // The model calls none of the library's code.
 import random { Rng }
 import ./accounts { Reason }
+import ./contract_files
 import ./entries { Standing }
 import ./ledgers
 import ./licenses { FreeRepeats, License, Opener, Streaming, Terms }
+import ./log_files
+import ./model_clock { autumn_day, day_minutes, midnight, spring_day, summer_end, summer_start }
 import ./names { Episode }
 import ./samples
 import ./streaming
@@ -28,6 +31,12 @@ data Deal {
 }
 
 data Row { series: Int, episode: Int, channel: Int, start: Int, end: Int, is_cut: Bool }
+data Case { deals: List<Deal>, rows: List<Row> }
+
+// The library gets a case as records, whose licenses may start and end at any hour, or as the text
+// of a contract file and a log.
+type Source = records | files
+
 data Counted { row: Row, deal: Int, run: Int, lead: Row, role: Role }
 
 fn has_episode(deal: Deal, row: Row) -> Bool {
@@ -98,8 +107,9 @@ fn model(deals: [Deal], rows: [Row]) -> (List<Standing>, List<Counted>) {
   (standings, history)
 }
 
-// The clocks don't change in January.
-fn streaming_end(deal: Deal, row: Row) -> Int { row.start + (deal.streaming_days else 0) * 24 * 60 }
+fn streaming_end(deal: Deal, row: Row) -> Int {
+  model_clock.minute_of(model_clock.reading(row.start) + (deal.streaming_days else 0) * day_minutes)
+}
 
 fn may_stream(deal: Deal, history: [Counted], episode: Int, minute: Int) -> Bool {
   minute < deal.end and history.any(past => {
@@ -127,16 +137,28 @@ fn draw_series(edit rng: Rng) -> Int {
   if rng.chance(0.15) { 1 } else { 0 }
 }
 
+fn draw_dates(edit rng: Rng, source: Source, day: Int, origin: Int) -> (Int, Int) {
+  match source {
+    :records => {
+      start = origin + rng.below(3) * 60
+      (start, start + (1 + rng.below(one_of(edit rng, [40, 40, 1000]))) * 60)
+    }
+    :files => {
+      first_day = day + one_of(edit rng, [-1, 0, 0, 0, 1])
+      (midnight(first_day), midnight(first_day + one_of(edit rng, [1, 1, 1, 3, 45, 45])))
+    }
+  }
+}
+
 // Times mostly fall on the hour, so that ties and the exact ends of windows are common.
-fn draw_deal(edit rng: Rng, id: Int) -> Deal {
-  start = rng.below(3) * 60
+fn draw_deal(edit rng: Rng, id: Int, start: Int, end: Int) -> Deal {
   Deal {
     id,
     series: draw_series(edit rng),
     episodes: rng.sample([0, 1], Size(1 + rng.below(2))),
     channels: rng.sample([0, 1, 2], Size(1 + rng.below(3))),
     start,
-    end: start + (1 + rng.below(one_of(edit rng, [40, 40, 1000]))) * 60,
+    end,
     runs: Size(rng.below(4)),
     repeats: Size(rng.below(3)),
     window: rng.below(8) * 60,
@@ -148,11 +170,11 @@ fn draw_deal(edit rng: Rng, id: Int) -> Deal {
   }
 }
 
-fn draw_rows(edit rng: Rng) -> List<Row> {
+fn draw_rows(edit rng: Rng, origin: Int) -> List<Row> {
   hours = 2 + rng.below(one_of(edit rng, [20, 20, 20, 80]))
   var rows = List<Row>()
   for _ in 0..rng.below(40) {
-    start = rng.below(hours) * 60 + one_of(edit rng, [0, 0, 0, 1, 5, 6])
+    start = origin + rng.below(hours) * 60 + one_of(edit rng, [0, 0, 0, 1, 5, 6])
     end = start + one_of(edit rng, [5, 60, 60, 90])
     row = Row {
       series: draw_series(edit rng),
@@ -173,6 +195,20 @@ fn draw_rows(edit rng: Rng) -> List<Row> {
   }
 
   rows
+}
+
+// Most cases begin on the day that the clocks change, or a streaming window's length before it.
+fn draw_case(seed: Int, source: Source) -> Case {
+  var rng = random.new(seed), deals = List<Deal>()
+  day = one_of(edit rng, [40, 180, spring_day, spring_day, autumn_day, autumn_day])
+    - one_of(edit rng, [0, 0, 1, 1, 1, 2, 30])
+  origin = midnight(day) + one_of(edit rng, [-2, 0, 3, 3, 22, 22]) * 60
+  for id in 0..1 + rng.below(3) {
+    (start, end) = draw_dates(edit rng, source, day, origin)
+    deals.push(draw_deal(edit rng, id, start, end))
+  }
+
+  Case { deals, rows: draw_rows(edit rng, origin) }
 }
 
 fn to_license(deal: Deal) -> License {
@@ -205,14 +241,54 @@ fn to_transmission(row: Row) -> Transmission {
   }
 }
 
-// Draws one set of contracts and a log, compares the two answers, and returns the model's.
-fn compare(seed: Int) -> List<Standing> {
-  var rng = random.new(seed), deals = List<Deal>()
-  for id in 0..1 + rng.below(3) { deals.push(draw_deal(edit rng, id)) }
-  rows = draw_rows(edit rng)
+fn contract_json(deal: Deal) -> Text {
+  var fields: List<Text> = [
+    "\"id\": {deal.id}",
+    "\"series\": \"SERIES {deal.series}\"",
+    "\"episodes\": {deal.episodes}",
+    "\"first_day\": \"{model_clock.date_text(deal.start)}\"",
+    "\"last_day\": \"{model_clock.date_text(deal.end - 1)}\"",
+    "\"channels\": [{deal.channels.map(number => "\"tv{number}\"").join(", ")}]",
+    "\"runs\": {deal.runs}",
+    "\"free_repeats\": \{\"count\": {deal.repeats}, \"within_hours\": {deal.window / 60}}",
+  ]
+  if deal.is_one_run { fields.push(`"simulcast": "one_run"`) }
+  if deal.simulcast_limit is some(limit) { fields.push("\"simulcast_within_minutes\": {limit}") }
+  if deal.break_limit is some(limit) { fields.push("\"resume_within_minutes\": {limit}") }
+  if deal.streaming_days is some(days) {
+    fields.push("\"streaming\": \{\"days\": {days}, \"opened_by\": \"{deal.opener.name}\"}")
+  }
 
+  "\{{fields.join(", ")}}"
+}
+
+fn log_line(row: Row) -> Text {
+  times = "{model_clock.time_text(row.start)},{model_clock.time_text(row.end)}"
+  "Series {row.series},{row.episode},TV{row.channel},{times},{if row.is_cut { "yes" } else { "" }}"
+}
+
+fn licenses_from(source: Source, deals: [Deal]) -> List<License> {
+  match source {
+    :records => deals.map(to_license)
+    :files => contract_files.parse("[{deals.map(contract_json).join(",")}]")
+  }
+}
+
+fn transmissions_from(source: Source, rows: [Row], kind: log_files.Kind) -> List<Transmission> {
+  match source {
+    :records => rows.map(to_transmission)
+    :files => {
+      lines = rows.map(log_line).join("\n")
+      log_files.parse("series,episode,channel,start,end,interrupted\n{lines}", kind, kind.name)
+    }
+  }
+}
+
+// Compares the two answers, and returns the model's.
+fn compare(case: Case, source: Source) -> List<Standing> {
+  Case { deals, rows } = case
   (standings, history) = model(deals, rows)
-  ledger = ledgers.fold(deals.map(to_license), rows.map(to_transmission))
+  ledger = ledgers.fold(licenses_from(source, deals), transmissions_from(source, rows, :log))
   expect entries.list(ledger).map(entry => entry.standing) == standings
 
   for account in ledger.all_accounts() {
@@ -233,14 +309,41 @@ fn compare(seed: Int) -> List<Standing> {
   standings
 }
 
-test "the library agrees with the model" (seed: Int) { _ = compare(seed) }
+test "the library agrees with the model" (seed: Int) {
+  for source in Source.all { _ = compare(draw_case(seed, source), source) }
+}
 
 test "the drawn logs reach every role and every reason" {
+  source = each(Source.all)
   var seen = List<Standing>()
-  for seed in 0..300 { seen.append(compare(seed)) }
+  for seed in 0..300 { seen.append(compare(draw_case(seed, source), source)) }
   for role in Role.all {
     expect seen.count(each => each is :in_run(_, _, had) and had == role) > 20
   }
 
   for why in Reason.all { expect seen.count(each => each == :unlicensed(why)) > 20 }
+}
+
+test "the drawn files reach a license's last minute, and the hours in which the clocks change" {
+  var at_end = 0, skipped = 0, doubled = 0, across = 0
+  for seed in 0..2000 {
+    case = draw_case(seed, :files)
+    _ = compare(case, :files)
+    for past in model(case.deals, case.rows).1 {
+      deal = case.deals[past.deal]
+      closes = streaming_end(deal, past.row)
+      if past.row.end == deal.end { at_end += 1 }
+      if [summer_start, summer_end].any(change => past.lead.start < change <= past.row.end) {
+        across += 1
+      }
+
+      if past.role is :new_run and past.row.start < closes < deal.end {
+        shown = model_clock.reading(past.row.start) + (deal.streaming_days else 0) * day_minutes
+        if summer_start <= shown < summer_start + 60 { skipped += 1 }
+        if summer_end <= shown < summer_end + 60 { doubled += 1 }
+      }
+    }
+  }
+
+  expect at_end > 10 and skipped > 10 and doubled > 10 and across > 10
 }

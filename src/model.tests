@@ -1,6 +1,7 @@
 // Compares the library with a slow model, which keeps one flat list and counts in whole minutes.
 // The model calls none of the library's code.
 import random { Rng }
+import time { Date }
 import ./accounts { Reason }
 import ./contract_files
 import ./entries { Standing }
@@ -10,6 +11,7 @@ import ./log_files
 import ./model_clock { autumn_day, day_minutes, midnight, spring_day, summer_end, summer_start }
 import ./names { Episode }
 import ./samples
+import ./schedules
 import ./streaming
 import ./transmissions { Role, Transmission }
 
@@ -88,10 +90,14 @@ fn reason(deals: [Deal], row: Row) -> Reason {
   if in_dates.any(deal => deal.channels.has(row.channel)) { :no_runs_left } else { :wrong_channel }
 }
 
+fn in_order(rows: [Row]) -> List<Row> {
+  rows.sorted_by(each => (each.start, each.channel, each.series, each.episode))
+}
+
 fn model(deals: [Deal], rows: [Row]) -> (List<Standing>, List<Counted>) {
   preferred: List<Role> = [:resumed, :simulcast, :free_repeat, :new_run]
   var standings = List<Standing>(), history = List<Counted>()
-  for row in rows.sorted_by(each => (each.start, each.channel, each.series, each.episode)) {
+  for row in in_order(rows) {
     choices = deals.flat_map(deal => offers(deal, history, row))
     best = choices.min_by(
       each => (preferred.find(each.role) else 9, deals[each.deal].end, each.deal, each.run)
@@ -105,6 +111,16 @@ fn model(deals: [Deal], rows: [Row]) -> (List<Standing>, List<Counted>) {
   }
 
   (standings, history)
+}
+
+fn uncovered(deals: [Deal], rows: [Row]) -> List<Row> {
+  (_, history) = model(deals, rows)
+  in_order(rows).filter(row => not history.any(past => past.row == row))
+}
+
+fn breaches(deals: [Deal], logged: [Row], proposed: [Row]) -> List<Row> {
+  before = uncovered(deals, logged)
+  uncovered(deals, logged + proposed).filter(row => not before.has(row))
 }
 
 fn streaming_end(deal: Deal, row: Row) -> Int {
@@ -295,7 +311,12 @@ fn compare(case: Case, source: Source) -> List<Standing> {
     deal = deals[account.license.text.to_int() else panic("an id is a number")]
     episode = account.episode.name.text.to_int() else panic("an episode is a number")
     mine = history.filter(past => past.deal == deal.id and past.row.episode == episode)
-    expect account.runs_left() == deal.runs - mine.count(past => past.role is :new_run)
+    left = deal.runs - mine.count(past => past.role is :new_run)
+    expect account.runs_left() == left
+
+    last_day = Date.parse(model_clock.date_text(deal.end - 1)) else panic("that's a date")
+    expect account.runs_left_on(last_day) == left
+    expect last_day.plus_days(1).map(day => account.runs_left_on(day)) == 0
 
     periods = streaming.periods(account)
     for edge in rows.flat_map(row => [row.start, streaming_end(deal, row), deal.end]) {
@@ -309,8 +330,54 @@ fn compare(case: Case, source: Source) -> List<Standing> {
   standings
 }
 
+// Makes a schedule of some rows, mostly the latest, and compares the breaches. Returns whether each
+// breach was a proposed row.
+fn compare_schedule(seed: Int, source: Source) -> List<Bool> {
+  Case { deals, rows } = draw_case(seed, source)
+  var rng = random.stream(seed, 1), logged = List<Row>(), proposed = List<Row>()
+  now = rng.choice(rows)?.start else 0
+  for row in rows {
+    if rng.chance(if row.start >= now { 0.8 } else { 0.1 }) {
+      proposed.push(row)
+    } else {
+      logged.push(row)
+    }
+  }
+
+  contracts = licenses_from(source, deals)
+  log = transmissions_from(source, logged, :log)
+  schedule = transmissions_from(source, proposed, :schedule)
+  found = schedules.check(contracts, log, schedule).breaches
+  expected = breaches(deals, logged, proposed)
+  expect found.map(each => unlabeled(each.transmission))
+    == expected.map(row => unlabeled(to_transmission(row)))
+
+  // Once a schedule that passed has aired, it's in the log, on other lines and in another order.
+  if found.is_empty() {
+    before = ledgers.fold(contracts, log).unlicensed.map(each => unlabeled(each.transmission))
+    after = ledgers.fold(contracts, transmissions_from(source, rows, :log)).unlicensed
+    expect after.all(each => before.has(unlabeled(each.transmission)))
+  }
+
+  expected.map(row => proposed.has(row))
+}
+
+fn unlabeled(sent: Transmission) -> Transmission { Transmission { ..sent, reference: "" } }
+
 test "the library agrees with the model" (seed: Int) {
   for source in Source.all { _ = compare(draw_case(seed, source), source) }
+}
+
+test "a schedule's breaches agree with the model" (seed: Int) {
+  for source in Source.all { _ = compare_schedule(seed, source) }
+}
+
+test "the drawn schedules pass, breach, and take the runs of logged rows" {
+  source = each(Source.all)
+  outcomes = List.filled_by(300, seed => compare_schedule(seed, source))
+  expect outcomes.count(each => each.is_empty()) > 20
+  expect outcomes.count(each => each.has(true)) > 20
+  expect outcomes.count(each => each.has(false)) > 20
 }
 
 test "the drawn logs reach every role and every reason" {

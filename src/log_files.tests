@@ -41,3 +41,18 @@ test "a bad cell is refused by its line and column" {
     == "line 2: start never came, as the clocks went forward"
   expect parse(headings + "S,1,TV1", :log, "log") fails csv.ParseError { line: 2, .. }
 }
+
+test "a row that lacks a cell is refused, and never skipped as an empty one" {
+  cells: List<Text> = ["S", "1", "TV1", "2027-01-01 00:00", "2027-01-01 01:00", "no"]
+  at = each(0..5)
+  var lacking = copy cells, alone = List.filled(6, Text(""))
+  lacking[at] = ""
+  alone[at] = cells[at]
+  expect refusal(headings + lacking.join(",")).starts_with("line 2: {Kind.log.columns[at]} ")
+  expect refusal(headings + alone.join(",")).starts_with("line 2: ")
+}
+
+test "a row that says no wasn't interrupted" {
+  text = headings + "S,1,TV1,2027-01-01 00:00,2027-01-01 01:00,{each("no", " No ")}"
+  expect parse(text, :log, "log").map(row => row.is_interrupted) == [false]
+}

@@ -100,6 +100,7 @@ test "bad input is refused with its place, and no report" with scenarios {
   with_tool(() => {
     write_file("broken.json", contracts_json.replace(`"runs": 2,`, `"runs" 2,`))
     write_file("late.csv", log_csv.replace("2027-01-06 14:00", "2027-10-31 03:30"))
+    write_file("twice.json", contracts_json.replace("[1, 2, 3]", "[1, 2, 2]"))
     write_file("twice.csv", "{log_csv}{log_csv.lines()[1]}")
 
     expect run_command("log x log.csv") == refused(`"x": no such file or folder`)
@@ -108,9 +109,79 @@ test "bad input is refused with its place, and no report" with scenarios {
     expect run_command("log contracts.json late.csv") == refused(
       "late.csv: line 4: start came twice as the clocks went back, so add +03:00 (first) or +02:00 (second)"
     )
+    expect run_command("log twice.json log.csv")
+      == refused("license L-101 has Jäätie episode 2 twice")
     expect run_command("log contracts.json twice.csv") == refused(
       "twice.csv:2 and twice.csv:9 both have Jäätie episode 1 on TV1 at 2027-01-04 21:00"
     )
+  })
+}
+
+test "each command needs a log that says what was interrupted" with scenarios {
+  with_tool(() => {
+    for command in ["left", "log", "streaming", "check"] {
+      schedule = if command == "check" { " log.csv" } else { "" }
+      expect run_command("{command} contracts.json schedule.csv{schedule}")
+        == refused("schedule.csv: line 1: there's no column called interrupted")
+    }
+  })
+}
+
+const catalog_json: Str = """
+  [\{"id": "C", "series": "Sorjonen", "episodes": [1, 2], "channels": ["TV1"], "runs": 1,
+    "first_day": "2027-01-01", "last_day": "2027-03-01", "streaming": \{"days": 7}},
+   \{"id": "B", "series": "Sorjonen", "episodes": [1], "channels": ["TV1"], "runs": 3,
+    "first_day": "2027-01-01", "last_day": "2027-06-30", "streaming": \{"days": 1}},
+   \{"id": "A", "series": "karppi", "episodes": [1], "channels": ["TV1"], "runs": 2,
+    "first_day": "2027-01-01", "last_day": "2027-12-31", "streaming": \{"days": 2}}]
+  """
+
+const catalog_csv: Str = """
+  series,episode,channel,start,end,interrupted
+  Sorjonen,1,TV1,2027-02-25 21:00,2027-02-25 22:00,
+  Sorjonen,1,TV1,2027-02-26 21:00,2027-02-26 22:00,
+  Karppi,1,TV1,2027-02-27 21:00,2027-02-27 22:00,
+  """
+
+fn write_catalog() {
+  write_file("catalog.json", catalog_json)
+  write_file("catalog.csv", catalog_csv)
+}
+
+test "every license of every series is listed, by series" with scenarios {
+  left = """
+    series    episode  license  last day    runs  used  left  lapsed
+    karppi    1        A        2027-12-31     2     1     1       0
+    Sorjonen  1        C        2027-03-01     1     1     0       0
+    Sorjonen  1        B        2027-06-30     3     1     2       0
+    Sorjonen  2        C        2027-03-01     1     0     0       1
+
+    """
+  streamed = """
+    series    episode  license  opens             closes
+    karppi    1        A        2027-02-27 21:00  2027-03-01 21:00
+    Sorjonen  1        C        2027-02-25 21:00  2027-03-02 00:00
+    Sorjonen  1        B        2027-02-26 21:00  2027-02-27 21:00
+
+    """
+  with_tool(() => {
+    write_catalog()
+    expect run_command("left catalog.json catalog.csv --today 2027-03-02")
+      == CommandResult { stdout: left }
+    expect run_command("streaming catalog.json catalog.csv") == CommandResult { stdout: streamed }
+    expect run_command("log catalog.json catalog.csv").exit_code == 0
+  })
+}
+
+// The simulated clock starts on 2027-03-01, just after 11:00 in Finland.
+test "without --today, runs lapse at midnight in Finland" with scenarios {
+  left = "left catalog.json catalog.csv"
+  with_tool(() => {
+    write_catalog()
+    scenarios.move_clock(12h + 30m)
+    expect run_command(left) == run_command("{left} --today 2027-03-01")
+    scenarios.move_clock(1h)
+    expect run_command(left) == run_command("{left} --today 2027-03-02")
   })
 }
 

@@ -246,11 +246,16 @@ fn to_license(deal: Deal) -> License {
   }
 }
 
+// A log doesn't always spell a name in the same way.
+fn typed(name: Str, row: Row) -> Text {
+  if row.start / 60 % 3 == row.channel { name.lower_ascii() } else { Text(name) }
+}
+
 fn to_transmission(row: Row) -> Transmission {
   Transmission {
-    ..samples.sent("TV{row.channel}", row.start * 1m, (row.end - row.start) * 1m),
+    ..samples.sent(typed("TV{row.channel}", row), row.start * 1m, (row.end - row.start) * 1m),
     episode: Episode {
-      series: samples.name("Series {row.series}"),
+      series: samples.name(typed("Series {row.series}", row)),
       name: samples.name("{row.episode}"),
     },
     is_interrupted: row.is_cut,
@@ -280,7 +285,8 @@ fn contract_json(deal: Deal) -> Text {
 
 fn log_line(row: Row) -> Text {
   times = "{model_clock.time_text(row.start)},{model_clock.time_text(row.end)}"
-  "Series {row.series},{row.episode},TV{row.channel},{times},{if row.is_cut { "yes" } else { "" }}"
+  names = typed("Series {row.series},{row.episode},TV{row.channel}", row)
+  "{names},{times},{if row.is_cut { "yes" } else { "" }}"
 }
 
 fn licenses_from(source: Source, deals: [Deal]) -> List<License> {

@@ -40,3 +40,13 @@ test "a repeat on two channels is one repeat, where the contract counts them as 
   run.add(sent("TV2", 10h), :simulcast, terms)
   expect run.accepts(sent("TV1", 20h), :free_repeat, terms)
 }
+
+test "a channel that could join two repeats joins the earlier" {
+  terms = Terms { ..repeats(2), simulcast: :one_run }
+  var run = Run(sent("TV1", 0h))
+  run.add(sent("TV1", 10h), :free_repeat, terms)
+  run.add(sent("TV2", 10h, 1m), :simulcast, terms)
+  run.add(sent("TV2", 10h + 2m), :free_repeat, terms)
+  run.add(sent("Teema", 10h + 3m), :simulcast, terms)
+  expect run.airings.map(airing => airing.transmissions.size) == [1, 3, 1]
+}

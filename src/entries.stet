@@ -53,6 +53,7 @@ fn list_account(account: Account) -> List<Entry> {
 
   var entries = List<Entry>()
   for run_index, run in account.runs {
+    // At each of the three levels, what has been listed is what the loop has passed.
     invariant every wanted: Transmission {
       in_runs(entries, wanted) == account.runs[..run_index].sum(each => each.copies_of(wanted))
     }

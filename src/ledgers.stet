@@ -304,6 +304,7 @@ fn refuse_overlaps(ordered: [Transmission]) {
 
   var latest = Map<(EpisodeKey, Text), Int>()
   for at, next in ordered {
+    // Nothing has overlapped so far, so a channel's latest transmission is also its last to end.
     invariant not has_overlap(ordered[..at])
     invariant every slot, index in latest { 0 <= index < at and slot_of(ordered[index]) == slot }
     invariant every sent in ordered[..at] {

@@ -10,14 +10,6 @@ proof fn keeps_to_runs_bought(ledger: Ledger, license: License, episode: Name) {
   spec lists = ledger.accounts.values()
   if ledger.accounts.keys().find_where(each => each == key) is some(place) {
     only_term(lists, place, held => runs_in(held, license, episode))
-    spec held = lists[place]
-    if held.find_where(account => is_from(account, license)) is some(at) {
-      only_term(held, at, account => if is_named(account, license, episode) {
-        account.runs.size
-      } else {
-        0
-      })
-    }
   }
 }
 

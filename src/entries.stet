@@ -39,23 +39,25 @@ pub fn list(ledger: Ledger) -> List<Entry> {
           == ledger.unlicensed.count(each => each.transmission == wanted)
     }
 
-    entries.append(list_account(account))
+    add_entries(edit entries, account)
   }
 
   entries.sort_by(entry => entry.transmission.order())
   entries
 }
 
-fn list_account(account: Account) -> List<Entry> {
+fn add_entries(edit entries: List<Entry>, account: Account) {
   claim every wanted: Transmission {
-    in_runs(result, wanted) == account.copies_of(wanted) and refusals(result, wanted) == 0
+    in_runs(entries, wanted) == in_runs(old entries, wanted) + account.copies_of(wanted)
+      and refusals(entries, wanted) == refusals(old entries, wanted)
   }
 
-  var entries = List<Entry>()
   for run_index, run in account.runs {
     // At each of the three levels, what has been listed is what the loop has passed.
     invariant every wanted: Transmission {
-      in_runs(entries, wanted) == account.runs[..run_index].sum(each => each.copies_of(wanted))
+      in_runs(entries, wanted)
+        == in_runs(old entries, wanted)
+          + account.runs[..run_index].sum(each => each.copies_of(wanted))
     }
 
     spec before_run = entries
@@ -81,8 +83,6 @@ fn list_account(account: Account) -> List<Entry> {
       }
     }
   }
-
-  entries
 }
 
 fn role_of(airing: Airing, at: Int, is_repeat: Bool) -> Role {

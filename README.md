@@ -73,24 +73,44 @@ A log of 224,000 rows for 20,000 episodes takes one or two seconds and up to 350
 episode grows with the square of its runs: 5,000 take half a second, and 30,000 take 16 seconds.
 
 ## What's proved
-These hold for the ledger of any licenses and transmissions that the library accepts.
+These hold for any licenses and transmissions, given as records. They say nothing of a call that
+panics or runs out of memory.
+- `fold` and `check` refuse their input exactly when it has a double entry: a license that has an
+  episode twice, or a channel that has an episode twice at once.
 - Every transmission is in exactly one run or is listed as unlicensed, and none is made up.
-- An episode's account has the terms of a license for that episode, and never more runs than those
-  allow. Everything in its runs is that episode, within the dates and on a licensed channel.
+  `entries.list` has each of them once, and agrees on which are unlicensed.
+- A license has exactly one account for each of its episodes, with its terms, and there are no other
+  accounts. No episode uses more runs than its license bought, and everything in those runs is that
+  episode, within the dates and on a licensed channel.
 - A run has no more free repeats than the contract gives, and each starts within the window of the
   airing that opened the run, so a repeat never opens a window of its own.
 - Transmissions are joined into one airing only if they resume an interrupted part in time, or are
-  simultaneous under `one_run`. Under `per_channel`, an airing never has two channels.
-- Of the accounts found for a transmission, a run is spent only if none takes it for free, and it's
-  unlicensed only if none that covers it has a run left.
-- Streaming never continues past the license's end.
+  simultaneous under `one_run`. One that can be joined is, and uses neither a run nor a repeat.
+- Under `per_channel`, an airing never has two channels. Another channel that starts before a run's
+  first transmission has ended is never in that run, even as a free repeat.
+- When a transmission is counted, it spends a run exactly if no license has it for free and one has
+  a run left for it. It's unlicensed exactly if no license has either.
+- In the finished ledger, no license has room for anything that's unlicensed, and no run was spent on
+  a transmission for which a run that began earlier still has a free place. That doesn't make the
+  count the smallest possible, since the choice among licenses doesn't look ahead (see NOTES.md).
+- Streaming is open exactly during the windows of the airings that the contract names, up to the
+  license's end and never past it. It's never open before the episode has aired under that license.
+  The moment at which a window's days run out is only tested.
 - A schedule's breaches are exactly the transmissions that would be unlicensed once it had aired, and
-  weren't before.
+  weren't before. If it has none, each of its transmissions is in a run.
+
+The proofs start after the files are read, and stop before the reports are printed. They take a
+license's start and end as given, and call two names the same if their keys are.
 
 ## What's only tested
-Against a slow model, on generated contracts and logs: that each license and episode has one account
-and a transmission finds them all, that everything which should be free is recognized, which license
-and run is chosen, the reasons given, and when streaming opens and closes before the license's end.
+Against a slow model, on generated contracts, logs and schedules, both as records and as files, and
+with many around a clock change: which license and run is chosen, the role and run number that each
+entry shows, the reasons given, reading each clause, the moments at which a license and a streaming
+window end, lapsing runs, and that a schedule which passed is still licensed when its rows are in the
+log. The model has its own Finnish clock, which the calendar is compared with for every hour of 2027.
 
-By examples: reading the files, matching names, turning Finnish dates and times into moments (which
-includes the moment that a license ends), refusing double entries, lapsing runs, and the printed reports.
+By examples: other years, refusing bad files, matching names, what a refusal says, the printed
+reports, the exit codes and the default for `--today`.
+
+## What's checked at run time
+That a period ends after it starts, and that a contract has episodes, channels and its days in order.

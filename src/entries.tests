@@ -51,3 +51,10 @@ test "a channel that starts along with a resumed part is an airing of its own" {
   expect with_repeats(each(licenses.Simulcast.all), log)[1..]
     == [:in_run(name("A"), 1, :resumed), :in_run(name("A"), 1, :free_repeat)]
 }
+
+test "a simulcast is one run, whichever of its channels is cut off before the last one joins" {
+  (cut, whole) = each(("TV1", "TV2"), ("TV2", "TV1"))
+  log = [cut_off(cut, 0h, 2m), sent(whole, 0h), sent("Teema", 3m)]
+  terms = Terms { ..plain_terms(), simulcast: :one_run, channels: log.map(each => each.channel) }
+  expect ledgers.fold([license("A", terms)], log).all_accounts()[0].runs.size == 1
+}

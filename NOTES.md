@@ -36,7 +36,7 @@ SPEC.md is silent on these. Each has the answer that the program gives today.
 - An unlicensed transmission uses no run and opens no window. What follows it is judged by itself.
 - A repeat isn't free if it starts before the run's first transmission has ended. It may be on any
   licensed channel, and goes to the earliest run that has room for it.
-- A simulcast has to start while the airing's first transmission is still on. A simulcast of a free
+- A simulcast has to start while one of the airing's channels is still on. A simulcast of a free
   repeat is one repeat under `one_run`, and one for each channel under `per_channel`.
 - Transmissions that start at the same moment are counted in order of their channels' names.
 - Repeat windows and breaks are elapsed time, and include their last instant. Streaming days go by

@@ -26,7 +26,7 @@ pub spec fn Airing.follows(self, terms: Terms) -> Bool {
 
     spec is_simulcast = terms.simulcast is :one_run
       and later.channel.key != first.channel.key
-      and later.on_air.start < first.on_air.end
+      and (any j in 0..i { later.on_air.start < @transmissions[j].on_air.end })
       and 0s <= later.on_air.start - first.on_air.start <= terms.simulcast_within
     is_resumed or is_simulcast
   }
@@ -51,12 +51,13 @@ pub spec fn Airing.can_resume(self, next: Transmission, terms: Terms) -> Bool {
 }
 
 // The contract counts channels as one, and this is another channel that starts along with the
-// first.
+// first, while that or one that has joined it is on.
 pub spec fn Airing.can_simulcast(self, next: Transmission, terms: Terms) -> Bool {
   spec first = @transmissions[0].on_air
   terms.simulcast is :one_run
-    and first.start <= next.on_air.start < first.end
-    and next.on_air.start - first.start <= terms.simulcast_within
+    and 0s <= next.on_air.start - first.start <= terms.simulcast_within
+    and (next.on_air.start < first.end
+      or any sent in @transmissions { sent.on_air.start < next.on_air.start < sent.on_air.end })
     and every sent in @transmissions { sent.channel.key != next.channel.key }
 }
 
@@ -80,7 +81,7 @@ pub fn Airing.accepts(self, next: Transmission, role: Role, terms: Terms) -> Boo
   match role {
     :resumed => previous is some(part) and resumes(part, next, terms)
     :simulcast =>
-      previous is none and terms.simulcast is :one_run and is_simultaneous(@first(), next, terms)
+      previous is none and terms.simulcast is :one_run and @starts_along_with(next, terms)
     :free_repeat | :new_run => false
   }
 }
@@ -104,7 +105,11 @@ fn resumes(part: Transmission, next: Transmission, terms: Terms) -> Bool {
   part.is_interrupted and 0s <= next.on_air.start - part.on_air.end <= terms.resume_within
 }
 
-fn is_simultaneous(first: Transmission, next: Transmission, terms: Terms) -> Bool {
-  next.on_air.start < first.on_air.end
-    and 0s <= next.on_air.start - first.on_air.start <= terms.simulcast_within
+// The first channel may have been cut off already, as long as another is still on.
+fn Airing.starts_along_with(self, next: Transmission, terms: Terms) -> Bool {
+  first = @first().on_air
+  start = next.on_air.start
+  0s <= start - first.start <= terms.simulcast_within
+    and (start < first.end
+      or @transmissions.any(sent => sent.on_air.start < start < sent.on_air.end))
 }

@@ -61,8 +61,8 @@ fn offers(deal: Deal, history: [Counted], row: Row) -> List<Counted> {
       found.push(Counted { ..past, row, role: :resumed })
     }
 
-    is_together =
-      row.start <= past.lead.start + (deal.simulcast_limit else 5) and row.start < past.lead.end
+    is_on = past.row.start < row.start < past.row.end or row.start < past.lead.end
+    is_together = row.start <= past.lead.start + (deal.simulcast_limit else 5) and is_on
     if deal.is_one_run and is_together and on_channel.is_empty() {
       found.push(Counted { ..past, row, role: :simulcast })
     }

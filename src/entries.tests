@@ -46,10 +46,12 @@ test "a repeat on two channels uses a repeat for each, unless the contract count
     == [:in_run(name("A"), 1, :simulcast), :in_run(name("A"), 1, :free_repeat)]
 }
 
-test "a channel that starts along with a resumed part is an airing of its own" {
+test "a channel that starts along with a resumed part counts as the contract says" {
   log = [cut_off("TV1", 0h), sent("TV1", 1h), sent("TV2", 1h)]
-  expect with_repeats(each(licenses.Simulcast.all), log)[1..]
-    == [:in_run(name("A"), 1, :resumed), :in_run(name("A"), 1, :free_repeat)]
+  expect with_repeats(:one_run, log)[1..]
+    == [:in_run(name("A"), 1, :resumed), :in_run(name("A"), 1, :simulcast)]
+  expect with_repeats(:per_channel, log)[1..]
+    == [:in_run(name("A"), 1, :resumed), :in_run(name("A"), 2, :new_run)]
 }
 
 test "a simulcast is one run, whichever of its channels is cut off before the last one joins" {

@@ -4,19 +4,43 @@ import random { Rng }
 import ./accounts { Account }
 import ./ledgers
 import ./licenses { FreeRepeats, Simulcast, Terms }
-import ./samples { cut_off, license, name, plain_terms, sent }
+import ./samples { license, name, plain_terms, sent }
 import ./transmissions { Transmission }
 
 const channels: List<Text> = ["Fem", "Teema", "TV1", "TV2"]
+
+fn one_of(edit rng: Rng, choices: [Int]) -> Int { choices[rng.below(choices.size)] }
 
 // Each channel starts within five minutes of the first, while another is on. News may cut any off.
 fn draw_simulcast(edit rng: Rng, names: [Text]) -> List<Transmission> {
   var log = List<Transmission>(), start = 0, off_air = 1
   for channel in names {
-    length = rng.choice([1, 2, 4, 50]) else panic("there are choices")
+    length = one_of(edit rng, [1, 2, 4, 50])
     log.push(Transmission { ..sent(channel, start * 1m, length * 1m), is_interrupted: length < 50 })
     off_air = max(off_air, start + length)
     start = rng.between(start, min(5, off_air - 1))
+  }
+
+  log
+}
+
+// The first channel shows the program in two to four parts. Each of the others goes out along with
+// one part, from up to five minutes before or after it starts.
+fn draw_split(edit rng: Rng, names: [Text]) -> List<Transmission> {
+  var log = List<Transmission>(), start = 10m
+  parts = rng.between(2, 4)
+  for part in 1..=parts {
+    log.push(Transmission { ..sent(names[0], start, 20m), is_interrupted: part < parts })
+    start += 20m + one_of(edit rng, [0, 2, 5, 25, 180]) * 1m
+  }
+
+  for channel in names[1..] {
+    part = rng.below(parts)
+
+    // Starting before the first part would make it the first.
+    early = if part == 0 { 0 } else { 5 }
+    along = log[part].on_air.start - samples.at(0h) + rng.between(-early, 5) * 1m
+    log.push(sent(channel, along, 20m))
   }
 
   log
@@ -40,4 +64,16 @@ test "where channels count as one, a simulcast uses one run and no repeat" (seed
   var rng = random.new(seed)
   log = draw_simulcast(edit rng, rng.sample(channels, 4))
   expect account_of(log, :one_run).runs.map(run => run.airings.size) == [1]
+}
+
+test "where channels count as one, so do those that go out with any part of a program" (seed: Int) {
+  var rng = random.new(seed)
+  log = draw_split(edit rng, rng.sample(channels, 4))
+  expect account_of(log, :one_run).runs.map(run => run.airings.size) == [1]
+}
+
+test "where each channel counts, one that goes out with any part costs a run" (seed: Int) {
+  var rng = random.new(seed)
+  log = draw_split(edit rng, rng.sample(channels, 2))
+  expect account_of(log, :per_channel).runs.map(run => run.airings.size) == [1, 1]
 }

@@ -4,8 +4,6 @@
 SPEC.md is silent on these. Each has the answer that the program gives today.
 - **How is an interruption recognized?** The log marks the part that was cut off. Guessing from
   lengths could pass a real repeat off as free. A program that moves to another channel isn't joined.
-- **Is a channel simultaneous if it starts along with a resumed part?** No, only with an airing's
-  first part. It's an airing of its own, and so may be a free repeat, even under `per_channel`.
 - **Is an airing licensed if it runs past the last midnight?** No. All of a transmission has to be
   within one license's dates, even if a renewal starts at that midnight. Contracts whose day ends at
   06:00 would need a new clause.
@@ -34,10 +32,14 @@ SPEC.md is silent on these. Each has the answer that the program gives today.
 - Each part of an interrupted program is checked against the dates by itself. A program that never
   resumes still uses its run or repeat, and opens its streaming window.
 - An unlicensed transmission uses no run and opens no window. What follows it is judged by itself.
-- A repeat isn't free if it starts before the run's first transmission has ended. It may be on any
-  licensed channel, and goes to the earliest run that has room for it.
-- A simulcast has to start while one of the airing's channels is still on. A simulcast of a free
-  repeat is one repeat under `one_run`, and one for each channel under `per_channel`.
+- A repeat isn't free if it starts before the run's first transmission has ended, or under
+  `per_channel` along with a resumed part of it. It may be on any licensed channel, and goes to the
+  earliest run that has room for it.
+- A simulcast starts within the contract's limit of the airing's first transmission, or of a resumed
+  part, which it may also precede. It has to overlap that part, or start while another of the
+  airing's channels is on. The limit isn't counted again from a channel that joined late.
+- A simulcast of a free repeat is one repeat under `one_run`, and one for each channel under
+  `per_channel`.
 - Transmissions that start at the same moment are counted in order of their channels' names.
 - Repeat windows and breaks are elapsed time, and include their last instant. Streaming days go by
   the Finnish clock, and close at the earlier moment if a clock change leaves doubt.

@@ -38,7 +38,7 @@ Both kinds are UTF-8. Names match whatever their case, but episode `01` isn't ep
 | `runs` | The runs bought, for each episode |
 | `free_repeats` | `{"count": 2, "within_hours": 48}` gives each run two free repeats, which have to start within 48 hours of its start. By default there are none |
 | `simulcast` | `"one_run"` counts simultaneous channels as one. The default is `"per_channel"` |
-| `simulcast_within_minutes` | How much later a channel may start and still be simultaneous. The default is 5 |
+| `simulcast_within_minutes` | How far apart channels may start a program, or the rest of an interrupted one, and still be simultaneous. The default is 5 |
 | `resume_within_minutes` | The longest break after which an interrupted program is joined. The default is 180 |
 | `streaming` | `{"days": 30}` opens a window at the start of each airing. Add `"opened_by": "each_run"` to leave out free repeats, or `"first_run"` for only the premiere. By default there's no streaming |
 
@@ -69,8 +69,8 @@ fn print_runs_left(contracts_json: Str, log_csv: Str) {
 }
 ```
 
-A log of 224,000 rows for 20,000 episodes takes one or two seconds and up to 350 MB. The time for one
-episode grows with the square of its runs: 5,000 take half a second, and 30,000 take 16 seconds.
+A log of 224,000 rows for 20,000 episodes takes one or two seconds and up to 400 MB. The time for one
+episode grows with the square of its runs: 5,000 take half a second, and 30,000 take 20 seconds.
 
 ## What's proved
 These hold for any licenses and transmissions, given as records. They say nothing of a call that
@@ -86,8 +86,10 @@ panics or runs out of memory.
   airing that opened the run, so a repeat never opens a window of its own.
 - Transmissions are joined into one airing only if they resume an interrupted part in time, or are
   simultaneous under `one_run`. One that can be joined is, and uses neither a run nor a repeat.
+  Under `one_run`, so is a new channel that goes out along with the rest of an interrupted program.
 - Under `per_channel`, an airing never has two channels. Another channel that starts before a run's
-  first transmission has ended is never in that run, even as a free repeat.
+  first transmission has ended is never in that run, even as a free repeat. One that goes out along with
+  the rest of that transmission isn't counted as the run's free repeat either.
 - When a transmission is counted, it spends a run exactly if no license has it for free and one has
   a run left for it. It's unlicensed exactly if no license has either.
 - In the finished ledger, no license has room for anything that's unlicensed, and no run was spent on
@@ -108,6 +110,9 @@ with many around a clock change: which license and run is chosen, the role and r
 entry shows, the reasons given, reading each clause, the moments at which a license and a streaming
 window end, lapsing runs, and that a schedule which passed is still licensed when its rows are in the
 log. The model has its own Finnish clock, which the calendar is compared with for every hour of 2027.
+
+Against logs that are built to be one showing on several channels: that they cost what the contract
+says, however the program is split and the channels are named.
 
 By examples: other years, refusing bad files, matching names, what a refusal says, the printed
 reports, the exit codes and the default for `--today`.

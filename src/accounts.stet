@@ -1,5 +1,7 @@
 // What one license has spent on one episode.
 import time { Date }
+import ./breaks { Break }
+import ./calendar { Period }
 import ./licenses { Terms }
 import ./names { Episode, Name }
 import ./runs { Run }
@@ -38,6 +40,10 @@ pub spec fn is_covered(sent: Transmission, episode: Episode, terms: Terms) -> Bo
 
 pub spec fn Account.copies_of(self, wanted: Transmission) -> Int {
   @runs.sum(run => run.copies_of(wanted))
+}
+
+pub spec fn Account.has_break(self, wanted: Break) -> Bool {
+  any run in @runs { run.has_break(wanted) }
 }
 
 pub spec fn Account.has_same_grant(self, other: Account) -> Bool {
@@ -134,11 +140,16 @@ pub fn Account.accepts(self, next: Transmission, role: Role) -> Bool {
   @runs.any(run => run.accepts(next, role, @terms))
 }
 
-// Transmissions have to be added in the order that they started.
-pub fn Account.add(edit self, take next: Transmission, role: Role) {
+// Transmissions have to be added in the order that they started, each with its rest from
+// `breaks.find_rests`.
+pub fn Account.add(edit self, take next: Transmission, role: Role, rest: Period? = none) {
   proved require @accepts(next, role)
   claim every wanted: Transmission {
     @copies_of(wanted) == (old self).copies_of(wanted) + if wanted == old next { 1 } else { 0 }
+  }
+
+  claim every each: Break {
+    @has_break(each) == ((old self).has_break(each) or (each.cut == old next and rest == each.rest))
   }
 
   claim @runs.size == old @runs.size + if role is :new_run { 1 } else { 0 }
@@ -153,7 +164,7 @@ pub fn Account.add(edit self, take next: Transmission, role: Role) {
 
   // The earliest run goes first, since its repeat window is the first to close.
   match @runs.find_where(run => run.accepts(next, role, @terms)) {
-    some(at) => @runs[at].add(next, role, @terms)
-    none => @runs.push(Run(next))
+    some(at) => @runs[at].add(next, role, @terms, rest)
+    none => @runs.push(Run(next, rest))
   }
 }

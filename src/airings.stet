@@ -1,19 +1,26 @@
 // Joins the transmissions that a contract counts as one: the parts of an interrupted program, and
 // the channels of a simulcast.
+import ./breaks { Break }
+import ./calendar { Period }
 import ./licenses { Terms }
 import ./transmissions { Role, Transmission }
 
-// The transmissions are in the order that they were added.
-pub type Airing { pub readonly transmissions: List<Transmission> } where transmissions.size > 0
+// The transmissions are in the order that they were added. A break is added with the part that was
+// cut off, so its rest may not be here yet.
+pub type Airing { pub readonly transmissions: List<Transmission>, pub readonly breaks: List<Break> }
+  where transmissions.size > 0
+  claim every each in @breaks { @transmissions.has(each.cut) }
 
-pub fn Airing.new(take first: Transmission) -> Airing { Airing { transmissions: [first] } }
+pub fn Airing.new(take first: Transmission, rest: Period? = none) -> Airing {
+  Airing { breaks: break_after(first, rest), transmissions: [first] }
+}
 
 pub fn Airing.first(self) -> read Transmission { @transmissions[0] }
 
 pub spec fn Airing.copies_of(self, wanted: Transmission) -> Int { @transmissions.count_of(wanted) }
 
 // Each later transmission either picks up an interrupted one on its own channel, or went out along
-// with the first under a contract that counts those as one.
+// with the first or with a resumed part, under a contract that counts those as one.
 pub spec fn Airing.follows(self, terms: Terms) -> Bool {
   every i in 1..@transmissions.size {
     spec later = @transmissions[i]
@@ -26,8 +33,7 @@ pub spec fn Airing.follows(self, terms: Terms) -> Bool {
 
     spec is_simulcast = terms.simulcast is :one_run
       and later.channel.key != first.channel.key
-      and (any j in 0..i { later.on_air.start < @transmissions[j].on_air.end })
-      and 0s <= later.on_air.start - first.on_air.start <= terms.simulcast_within
+      and (@is_with_first(later, terms) or @is_with_rest(later, terms))
     is_resumed or is_simulcast
   }
 }
@@ -50,14 +56,37 @@ pub spec fn Airing.can_resume(self, next: Transmission, terms: Terms) -> Bool {
   }
 }
 
-// The contract counts channels as one, and this is another channel that starts along with the
-// first, while that or one that has joined it is on.
-pub spec fn Airing.can_simulcast(self, next: Transmission, terms: Terms) -> Bool {
+// One of its channels has started and is still on.
+pub spec fn Airing.is_under_way(self, moment: Moment) -> Bool {
+  any sent in @transmissions { sent.on_air.start < moment < sent.on_air.end }
+}
+
+// This starts along with the first transmission, while that or another of the airing's is on.
+pub spec fn Airing.is_with_first(self, next: Transmission, terms: Terms) -> Bool {
   spec first = @transmissions[0].on_air
+  0s <= next.on_air.start - first.start <= terms.simulcast_within
+    and (next.on_air.start < first.end or @is_under_way(next.on_air.start))
+}
+
+// This starts along with a part that resumes in time and within the dates, and may be the sooner
+// of the two.
+pub spec fn Airing.is_with_rest(self, next: Transmission, terms: Terms) -> Bool {
+  any each in @breaks {
+    each.cut.is_interrupted
+      and 0s <= each.rest.start - each.cut.on_air.end <= terms.resume_within
+      and each.rest.end <= terms.period.end
+      and each.cut.on_air.start < next.on_air.start
+      and next.on_air.start - each.rest.start <= terms.simulcast_within
+      and each.rest.start - next.on_air.start <= terms.simulcast_within
+      and each.rest.start < next.on_air.end
+      and (next.on_air.start < each.rest.end or @is_under_way(next.on_air.start))
+  }
+}
+
+// The contract counts channels as one, and this is a new channel that goes out along with a part.
+pub spec fn Airing.can_simulcast(self, next: Transmission, terms: Terms) -> Bool {
   terms.simulcast is :one_run
-    and 0s <= next.on_air.start - first.start <= terms.simulcast_within
-    and (next.on_air.start < first.end
-      or any sent in @transmissions { sent.on_air.start < next.on_air.start < sent.on_air.end })
+    and (@is_with_first(next, terms) or @is_with_rest(next, terms))
     and every sent in @transmissions { sent.channel.key != next.channel.key }
 }
 
@@ -79,16 +108,27 @@ pub fn Airing.accepts(self, next: Transmission, role: Role, terms: Terms) -> Boo
 
   previous = @transmissions.last_where(sent => sent.channel.is_same(next.channel))
   match role {
-    :resumed => previous is some(part) and resumes(part, next, terms)
-    :simulcast =>
-      previous is none and terms.simulcast is :one_run and @starts_along_with(next, terms)
+    :resumed => previous is some(part) and resumes(part, next.on_air, terms)
+    :simulcast => previous is none
+      and terms.simulcast is :one_run
+      and (@starts_with_first(next, terms) or @starts_with_rest(next, terms))
     :free_repeat | :new_run => false
   }
 }
 
-pub fn Airing.add(edit self, take next: Transmission, role: Role, terms: Terms) {
+pub fn Airing.add(
+  edit self,
+  take next: Transmission,
+  role: Role,
+  terms: Terms,
+  rest: Period? = none,
+) {
   proved require @accepts(next, role, terms)
   claim @transmissions == old @transmissions + [old next]
+  claim every each: Break {
+    @breaks.has(each) == ((old @breaks).has(each) or (each.cut == old next and rest == each.rest))
+  }
+
   claim if (old self).follows(terms) { @follows(terms) }
   claim if (old self).counts_channels(terms) { @counts_channels(terms) }
   claim every earlier: Transmission {
@@ -98,18 +138,39 @@ pub fn Airing.add(edit self, take next: Transmission, role: Role, terms: Terms) 
     }
   }
 
+  @breaks.append(break_after(next, rest))
   @transmissions.push(next)
 }
 
-fn resumes(part: Transmission, next: Transmission, terms: Terms) -> Bool {
-  part.is_interrupted and 0s <= next.on_air.start - part.on_air.end <= terms.resume_within
+// `next` may start a little before the rest does, but only after the part that was cut off started.
+pub fn Airing.starts_with_rest(self, next: Transmission, terms: Terms) -> Bool {
+  claim result == @is_with_rest(next, terms)
+
+  @breaks.any(
+    each => resumes(each.cut, each.rest, terms)
+      and each.rest.end <= terms.period.end
+      and each.cut.on_air.start < next.on_air.start
+      and @is_simultaneous(each.rest, next.on_air, terms)
+  )
 }
 
-// The first channel may have been cut off already, as long as another is still on.
-fn Airing.starts_along_with(self, next: Transmission, terms: Terms) -> Bool {
+fn Airing.starts_with_first(self, next: Transmission, terms: Terms) -> Bool {
   first = @first().on_air
-  start = next.on_air.start
-  0s <= start - first.start <= terms.simulcast_within
-    and (start < first.end
-      or @transmissions.any(sent => sent.on_air.start < start < sent.on_air.end))
+  first.start <= next.on_air.start and @is_simultaneous(first, next.on_air, terms)
+}
+
+// The part may have been cut off already, as long as another channel is still on.
+fn Airing.is_simultaneous(self, part: Period, next: Period, terms: Terms) -> Bool {
+  (next.start - part.start).abs() <= terms.simulcast_within
+    and part.start < next.end
+    and (next.start < part.end
+      or @transmissions.any(sent => sent.on_air.start < next.start < sent.on_air.end))
+}
+
+fn resumes(part: Transmission, rest: Period, terms: Terms) -> Bool {
+  part.is_interrupted and 0s <= rest.start - part.on_air.end <= terms.resume_within
+}
+
+fn break_after(cut: Transmission, rest: Period?) -> List<Break> {
+  if rest is some(period) { [Break { cut, rest: period }] } else { [] }
 }

@@ -54,6 +54,24 @@ test "a channel that starts along with a resumed part counts as the contract say
     == [:in_run(name("A"), 1, :resumed), :in_run(name("A"), 2, :new_run)]
 }
 
+test "a repeat in the break stays a repeat, unless it goes out along with the rest" {
+  simulcast = each(licenses.Simulcast.all)
+  other = each(sent("TV2", 54m), sent("TV2", 55m, 5m))
+  expect with_repeats(simulcast, [cut_off("TV1", 0h), other, sent("TV1", 1h)])[1]
+    == :in_run(name("A"), 1, :free_repeat)
+}
+
+test "a channel can't go out along with a rest that comes too late, or runs past the license" {
+  (cut, rest) = each((0h, 3h + 21m), (998h, 999h + 1m))
+  log = [cut_off("TV1", cut), sent("TV2", rest - 1m, 20m), sent("TV1", rest)]
+  expect with_repeats(each(licenses.Simulcast.all), log)[1] == :in_run(name("A"), 1, :free_repeat)
+}
+
+test "a channel that has shown the program to its end doesn't join the airing again" {
+  log = [cut_off("TV1", 0h), sent("TV2", 0h), sent("TV1", 2h), sent("TV2", 2h)]
+  expect with_repeats(:one_run, log)[3] == :in_run(name("A"), 1, :free_repeat)
+}
+
 test "a simulcast is one run, whichever of its channels is cut off before the last one joins" {
   (cut, whole) = each(("TV1", "TV2"), ("TV2", "TV1"))
   log = [cut_off(cut, 0h, 2m), sent(whole, 0h), sent("Teema", 3m)]

@@ -2,7 +2,8 @@
 part proofs/ledgers
 
 import ./accounts { Account, Reason }
-import ./calendar
+import ./breaks { Break, is_rest_of, slot_of }
+import ./calendar { Period }
 import ./licenses { License }
 import ./names { Episode, EpisodeKey, Name }
 import ./transmissions { Role, Transmission }
@@ -157,6 +158,25 @@ pub spec fn Ledger.has_spent_on(self, sent: Transmission) -> Bool {
   }
 }
 
+pub spec fn Ledger.has_break(self, wanted: Break) -> Bool {
+  any _, held in @accounts {
+    any account in held { account.has_break(wanted) }
+  }
+}
+
+// Each break is one that the log has, and of the counted parts only unlicensed ones lack theirs.
+pub spec fn Ledger.has_breaks_of(self, counted: [Transmission], log: [Transmission]) -> Bool {
+  every each: Break {
+    if is_rest_of(each.cut, each.rest, log) {
+      @has_break(each)
+        or not counted.has(each.cut)
+        or any refused in @unlicensed { refused.transmission == each.cut }
+    } else {
+      not @has_break(each)
+    }
+  }
+}
+
 // The transmissions may come in any order.
 pub fn fold(licenses: [License], transmissions: [Transmission]) -> Ledger {
   // It refuses every double entry, and nothing else.
@@ -193,10 +213,14 @@ pub fn fold(licenses: [License], transmissions: [Transmission]) -> Ledger {
     }
   }
 
+  // What's free depends on the breaks, so they have to be the log's own.
+  claim if succeeds { result.has_breaks_of(transmissions, transmissions) }
+
   var ledger = Ledger { accounts: open_accounts(licenses) }
   ordered = transmissions.sorted_by(sent => sent.order())
   prove has_overlap(ordered) == has_overlap(transmissions)
   refuse_overlaps(ordered)
+  rests = breaks.find_rests(ordered)
   for at, next in ordered {
     invariant are_granted(ledger.accounts, licenses)
     invariant are_complete(ledger.accounts, licenses)
@@ -214,9 +238,12 @@ pub fn fold(licenses: [License], transmissions: [Transmission]) -> Ledger {
       }
     }
 
+    invariant ledger.has_breaks_of(ordered[..at], ordered)
+
     // This is where the order of time matters.
     prove every sent in ordered[..at] { sent.on_air.start <= next.on_air.start }
-    ledger.record(next)
+    prove every rest: Period { (rests[at] == rest) == is_rest_of(next, rest, ordered) }
+    ledger.record(next, rests[at])
   }
 
   prove every license in licenses {
@@ -320,7 +347,7 @@ fn refuse_overlaps(ordered: [Transmission]) {
   }
 }
 
-fn Ledger.record(edit self, next: Transmission) {
+fn Ledger.record(edit self, next: Transmission, rest: Period?) {
   claim every wanted: Transmission {
     @copies_of(wanted) == (old self).copies_of(wanted) + if wanted == next { 1 } else { 0 }
   }
@@ -331,6 +358,12 @@ fn Ledger.record(edit self, next: Transmission) {
 
   claim every licenses: List<License> {
     if are_complete(old @accounts, licenses) { are_complete(@accounts, licenses) }
+  }
+
+  claim every each: Break {
+    @has_break(each)
+      == ((old self).has_break(each)
+        or ((old self).has_room_for(next) and each.cut == next and rest == each.rest))
   }
 
   // It's unlicensed just when no account in the whole ledger has room for it.
@@ -363,7 +396,7 @@ fn Ledger.record(edit self, next: Transmission) {
   }
 
   refusal: Reason? = if edit @accounts.get(next.episode.key()) is some(held) {
-    charge(edit held, next)
+    charge(edit held, next, rest)
   } else {
     :no_license
   }
@@ -372,7 +405,7 @@ fn Ledger.record(edit self, next: Transmission) {
 }
 
 // Adds a transmission to one of its episode's accounts, or returns why none can have it.
-fn charge(edit accounts: List<Account>, next: Transmission) -> Reason? {
+fn charge(edit accounts: List<Account>, next: Transmission, rest: Period?) -> Reason? {
   claim every wanted: Transmission {
     copies_in(accounts, wanted)
       == copies_in(old accounts, wanted) + if result is none and wanted == next { 1 } else { 0 }
@@ -409,8 +442,14 @@ fn charge(edit accounts: List<Account>, next: Transmission) -> Reason? {
         or (has_run and not is_free and sent == next))
   }
 
+  claim every each: Break {
+    accounts.any(account => account.has_break(each))
+      == ((old accounts).any(account => account.has_break(each))
+        or (result is none and each.cut == next and rest == each.rest))
+  }
+
   (at, role) = cheapest_place(accounts, next) else return nearest_miss(accounts, next)
-  accounts[at].add(next, role)
+  accounts[at].add(next, role, rest)
   none
 }
 

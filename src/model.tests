@@ -47,29 +47,61 @@ fn has_episode(deal: Deal, row: Row) -> Bool {
 
 fn is_in_dates(deal: Deal, row: Row) -> Bool { deal.start <= row.start and row.end <= deal.end }
 
+// Returns the row of the log that picks up a counted one, whether or not that's been counted yet.
+fn rest_of(deal: Deal, rows: [Row], cut: Row) -> Row? {
+  if not cut.is_cut { return none }
+  later = rows.filter(row => is_same_slot(row, cut) and row.start >= cut.end)
+  rest = try later.min_by(row => row.start)
+  if rest.start <= cut.end + (deal.break_limit else 180) and is_in_dates(deal, rest) {
+    rest
+  } else {
+    none
+  }
+}
+
+fn is_same_slot(a: Row, b: Row) -> Bool {
+  a.series == b.series and a.episode == b.episode and a.channel == b.channel
+}
+
+fn is_along_with(deal: Deal, airing: [Counted], part: Row, row: Row) -> Bool {
+  is_on = row.start < part.end or airing.any(past => past.row.start < row.start < past.row.end)
+  (row.start - part.start).abs() <= (deal.simulcast_limit else 5) and part.start < row.end and is_on
+}
+
+fn is_along_with_rest(deal: Deal, rows: [Row], airing: [Counted], row: Row) -> Bool {
+  airing.any(
+    past => past.row.start < row.start
+      and rest_of(deal, rows, past.row) is some(rest)
+      and is_along_with(deal, airing, rest, row)
+  )
+}
+
 // Returns every way in which one deal could cover a row.
-fn offers(deal: Deal, history: [Counted], row: Row) -> List<Counted> {
+fn offers(deal: Deal, rows: [Row], history: [Counted], row: Row) -> List<Counted> {
   if not (has_episode(deal, row) and deal.channels.has(row.channel)) { return [] }
   if not is_in_dates(deal, row) { return [] }
 
   var found = List<Counted>()
   mine = history.filter(past => past.deal == deal.id and past.row.episode == row.episode)
   for past in mine {
-    on_channel = mine.filter(other => other.lead == past.lead and other.row.channel == row.channel)
+    airing = mine.filter(other => other.lead == past.lead)
+    on_channel = airing.filter(other => other.row.channel == row.channel)
     is_in_time = row.start <= past.row.end + (deal.break_limit else 180)
     if on_channel.last() == past and past.row.is_cut and is_in_time {
       found.push(Counted { ..past, row, role: :resumed })
     }
 
-    is_on = past.row.start < row.start < past.row.end or row.start < past.lead.end
-    is_together = row.start <= past.lead.start + (deal.simulcast_limit else 5) and is_on
+    if past.row != past.lead { continue }
+    is_with_rest = is_along_with_rest(deal, rows, airing, row)
+    is_together = is_with_rest or is_along_with(deal, airing, past.lead, row)
     if deal.is_one_run and is_together and on_channel.is_empty() {
       found.push(Counted { ..past, row, role: :simulcast })
     }
 
     repeats = mine.count(other => other.run == past.run and other.role is :free_repeat)
     is_in_window = past.row.end <= row.start <= past.row.start + deal.window
-    if past.role is :new_run and is_in_window and repeats < deal.repeats {
+    is_charged = is_with_rest and not deal.is_one_run
+    if past.role is :new_run and is_in_window and repeats < deal.repeats and not is_charged {
       found.push(Counted { ..past, row, lead: row, role: :free_repeat })
     }
   }
@@ -98,7 +130,7 @@ fn model(deals: [Deal], rows: [Row]) -> (List<Standing>, List<Counted>) {
   preferred: List<Role> = [:resumed, :simulcast, :free_repeat, :new_run]
   var standings = List<Standing>(), history = List<Counted>()
   for row in in_order(rows) {
-    choices = deals.flat_map(deal => offers(deal, history, row))
+    choices = deals.flat_map(deal => offers(deal, rows, history, row))
     best = choices.min_by(
       each => (preferred.find(each.role) else 9, deals[each.deal].end, each.deal, each.run)
     )
@@ -202,11 +234,7 @@ fn draw_rows(edit rng: Rng, origin: Int) -> List<Row> {
     }
 
     // The library refuses a log with such an overlap, which ledgers.tests covers.
-    same = rows.filter(
-      other => other.series == row.series
-        and other.episode == row.episode
-        and other.channel == row.channel
-    )
+    same = rows.filter(other => is_same_slot(other, row))
     if same.all(other => other.end <= start or end <= other.start) { rows.push(row) }
   }
 

@@ -1,17 +1,25 @@
 // A run is one airing that the license pays for, and the free repeats that follow it.
 import ./airings { Airing }
+import ./breaks { Break }
+import ./calendar { Period }
 import ./licenses { Terms }
 import ./transmissions { Role, Transmission }
 
 // The first airing opened the run, and the others are its free repeats.
 pub type Run { pub readonly airings: List<Airing> } where airings.size > 0
 
-pub fn Run.new(take first: Transmission) -> Run { Run { airings: [Airing(first)] } }
+pub fn Run.new(take first: Transmission, rest: Period? = none) -> Run {
+  Run { airings: [Airing(first, rest)] }
+}
 
 pub fn Run.first(self) -> read Transmission { @airings[0].first() }
 
 pub spec fn Run.copies_of(self, wanted: Transmission) -> Int {
   @airings.sum(airing => airing.copies_of(wanted))
+}
+
+pub spec fn Run.has_break(self, wanted: Break) -> Bool {
+  any airing in @airings { airing.breaks.has(wanted) }
 }
 
 // Every repeat is measured from the airing that opened the run, and never from another repeat.
@@ -48,12 +56,14 @@ pub spec fn Run.can_simulcast(self, next: Transmission, terms: Terms) -> Bool {
   any airing in @airings { airing.can_simulcast(next, terms) }
 }
 
-// The run has a free repeat left, and this starts after the opening and within its window.
+// The run has a free repeat left, and this starts after the opening and within its window. Where
+// each channel counts by itself, it doesn't go out along with the rest of the opening either.
 pub spec fn Run.can_repeat(self, next: Transmission, terms: Terms) -> Bool {
   spec opening = @airings[0].transmissions[0].on_air
   @airings.size <= terms.free_repeats.count
     and opening.end <= next.on_air.start
     and next.on_air.start - opening.start <= terms.free_repeats.window
+    and (terms.simulcast is :one_run or not @airings[0].is_with_rest(next, terms))
 }
 
 pub spec fn Run.is_free_for(self, next: Transmission, terms: Terms) -> Bool {
@@ -70,15 +80,19 @@ pub fn Run.accepts(self, next: Transmission, role: Role, terms: Terms) -> Bool {
 
   match role {
     :resumed | :simulcast => @airings.any(airing => airing.accepts(next, role, terms))
-    :free_repeat => @has_free_repeat_at(next.on_air.start, terms)
+    :free_repeat => @has_free_repeat_for(next, terms)
     :new_run => false
   }
 }
 
-pub fn Run.add(edit self, take next: Transmission, role: Role, terms: Terms) {
+pub fn Run.add(edit self, take next: Transmission, role: Role, terms: Terms, rest: Period? = none) {
   proved require @accepts(next, role, terms)
   claim every wanted: Transmission {
     @copies_of(wanted) == (old self).copies_of(wanted) + if wanted == old next { 1 } else { 0 }
+  }
+
+  claim every each: Break {
+    @has_break(each) == ((old self).has_break(each) or (each.cut == old next and rest == each.rest))
   }
 
   claim if (old self).follows(terms) { @follows(terms) }
@@ -91,17 +105,19 @@ pub fn Run.add(edit self, take next: Transmission, role: Role, terms: Terms) {
   }
 
   match @airings.find_where(airing => airing.accepts(next, role, terms)) {
-    some(at) => @airings[at].add(next, role, terms)
-    none => @airings.push(Airing(next))
+    some(at) => @airings[at].add(next, role, terms, rest)
+    none => @airings.push(Airing(next, rest))
   }
 }
 
-// A repeat can't start while the opening is still on. Otherwise a simultaneous channel that the
-// contract counts by itself would pass as a free repeat.
-fn Run.has_free_repeat_at(self, start: Moment, terms: Terms) -> Bool {
+// A simultaneous channel that the contract counts by itself mustn't pass as a free repeat, whether
+// it goes out with the opening or with the rest of it.
+fn Run.has_free_repeat_for(self, next: Transmission, terms: Terms) -> Bool {
+  start = next.on_air.start
   opening = @first().on_air
   repeats_used = @airings.size - 1
   repeats_used < terms.free_repeats.count
     and start >= opening.end
     and start - opening.start <= terms.free_repeats.window
+    and not (terms.simulcast is :per_channel and @airings[0].starts_with_rest(next, terms))
 }

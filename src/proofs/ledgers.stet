@@ -17,7 +17,3 @@ proof fn only_term<T: Exact>(items: [T], at: Int, term: fn(T) -> Int) {
   require 0 <= at < items.size, every i in 0..items.size { i == at or term(items[i]) == 0 }
   claim items.sum(term) == term(items[at])
 }
-
-spec fn slot_of(sent: Transmission) -> (EpisodeKey, Text) {
-  ((sent.episode.series.key, sent.episode.name.key), sent.channel.key)
-}

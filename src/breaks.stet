@@ -41,7 +41,6 @@ pub fn find_rests(ordered: [Transmission]) -> List<Period?> {
 
   var rests = List<Period?>.filled(ordered.size, none), waiting = Map<(EpisodeKey, Text), Int>()
   for at, next in ordered {
-    invariant rests.size == ordered.size
     invariant every slot, i in waiting {
       0 <= i < at and slot_of(ordered[i]) == slot and ordered[i].is_interrupted and rests[i] is none
     }

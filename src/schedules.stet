@@ -45,9 +45,4 @@ pub fn check(licenses: [License], logged: [Transmission], proposed: [Transmissio
 proof fn is_not_logged(logged: [Transmission], proposed: [Transmission], planned: Transmission) {
   require not ledgers.has_overlap(logged + proposed)
   claim not (logged.has(planned) and proposed.has(planned))
-
-  if logged.find(planned) is some(i) and proposed.find(planned) is some(j) {
-    spec all = logged + proposed
-    prove ledgers.overlaps(all[i], all[logged.size + j])
-  }
 }

@@ -87,6 +87,7 @@ panics or runs out of memory.
 - Transmissions are joined into one airing only if they resume an interrupted part in time, or are
   simultaneous under `one_run`. One that can be joined is, and uses neither a run nor a repeat.
   Under `one_run`, so is a new channel that goes out along with the rest of an interrupted program.
+  Only airings that were counted before it, under a license that covers it, can be joined.
 - Under `per_channel`, an airing never has two channels. Another channel that starts before a run's
   first transmission has ended is never in that run, even as a free repeat. One that goes out along with
   the rest of that transmission isn't counted as the run's free repeat either.

@@ -1,5 +1,5 @@
 import ./licenses { FreeRepeats, Terms }
-import ./samples { episode, license, name, period, plain_terms, sent }
+import ./samples { cut_off, episode, license, name, period, plain_terms, sent }
 
 fn Ledger.left(self, number: Str) -> List<Text> {
   @accounts[episode(number).key()].map(account => "{account.license} {account.runs_left()}")
@@ -65,6 +65,18 @@ test "the choice of license doesn't look ahead, even to a channel that starts at
   second_only = license("A", Terms { ..plain_terms(), channels: [name("TV2")] })
   expect fold([first_only, both], log).left("1") == ["A 1", "B 1"]
   expect fold([second_only, both], log).left("1") == ["A 2", "B 1"]
+}
+
+test "the license that ends first is spent, even if only it could cover a later transmission" {
+  wide = license("A", Terms { ..plain_terms(), period: period(0h, 500h), runs: 1 })
+  narrow = license("B", Terms { ..plain_terms(), channels: [name("TV1")], runs: 1 })
+  ledger = fold([wide, narrow], [sent("TV1", 0h), sent("TV2", 100h)])
+  expect ledger.left("1") == ["A 0", "B 1"] and ledger.reasons() == [:no_runs_left]
+}
+
+test "a whole showing resumes a program that was cut off just before its end" {
+  ledger = fold([license("A")], [cut_off("TV1", 0h, 58m), sent("TV1", 3h, 1h)])
+  expect ledger.left("1") == ["A 1"]
 }
 
 test "entries may share an id if they share no episode" {

@@ -1,34 +1,7 @@
 # Notes
 
 ## Open questions
-SPEC.md is silent on these. Each has the answer that the program gives today.
-- **Which license pays when several could?** One that makes the transmission free, then the one that
-  ends first, then the first entered. It doesn't look ahead, so where licenses have different
-  channels, **it can report a breach although the licenses cover everything**. Say that A has one run
-  on TV1 or TV2, and B, which ends later, has one on TV1. A showing on TV1 spends A's, and a later one
-  on TV2 is unlicensed. Likewise a simulcast can spend a run of two licenses where one would have
-  covered both channels. Rule 5 is judged by what has been counted so far. The alternatives are to
-  name the license in the log, or to search for the best choice, which would let a new row move past
-  runs and their streaming windows to another license.
-- **How is an interruption recognized?** The log marks the part that was cut off, and the channel's
-  next transmission of the episode resumes it if the break is short enough. Lengths aren't known, so
-  **a whole second showing within the break limit is free too**, and passes `check`. Telling it from
-  the rest would need the episode's length, or a mark on the resumed row.
-- **Is a program joined if news moves it to another channel?** No, the second channel uses a repeat
-  or a run, or is unlicensed. Joining it could pass a real repeat off as free.
-- **Is a channel that starts along with a resumed part showing the same thing?** It's taken to be, as
-  the log can't tell it from a repeat that happens to start then. The exception is a channel that has
-  already been in that airing and can't resume it, which counts as a repeat or a run.
-- **Is a delayed channel, such as one an hour behind, a free repeat?** Only if the run's first
-  transmission has ended. Otherwise it costs a run, even under `one_run`, unless
-  `simulcast_within_minutes` covers the delay. If a simulcast's channels start together and end apart,
-  the first transmission is that of the channel whose name comes first.
-- **Is an airing licensed if it runs past the last midnight?** No. All of a transmission has to be
-  within one license's dates, even if a renewal starts at that midnight. A program that resumes after
-  it spends a run of the renewal too. Contracts whose day ends at 06:00 would need a new clause.
-- **Where does the repeat window start?** At the start of the run's first transmission.
-- **Does a free repeat open a streaming window?** Yes, as SPEC.md says "each airing", unless the
-  contract's `opened_by` says otherwise.
+None.
 
 ## Rules that must always hold
 1. Every transmission belongs to exactly one run, or is reported as unlicensed.
@@ -37,12 +10,36 @@ SPEC.md is silent on these. Each has the answer that the program gives today.
 3. A free repeat never opens a repeat window of its own, and no run gets more free repeats than the
    contract gives.
 4. Simultaneous channels count as the contract says.
-5. No run is spent on a transmission that could be free, and nothing is called unlicensed while a
-   license has room for it.
+5. No run is spent on a transmission that could be free, and nothing is called unlicensed while
+   there's room for it: under its own license if it names one, and under any license if it doesn't.
+   That's judged by what has been counted so far.
 6. Streaming never continues past the license's end.
-7. A schedule that passes the check makes nothing unlicensed when it airs.
+7. A schedule that passes the check makes nothing unlicensed when its rows go into the log, naming
+   the same licenses.
+8. A transmission that names a license is in a run of that license, or is reported as unlicensed. It
+   never uses another license's run or repeat, or opens its streaming.
 
 ## Other rules
+- A row that names a license is counted as if that were the only one with its episode, and the reason
+  for a miss is that license's own. A name that no license with the episode has isn't bad input.
+- A row that names none goes to a license that makes it free, then to the one that ends first, then
+  to the first entered. It may resume, join or repeat a named row's airing. There's no search for the
+  best choice, and no run is held back for a later row, named or not.
+- The log marks the part that was cut off, and its rest is the channel's next transmission of the
+  episode that doesn't name another license than the one that has the part. That resumes it if the
+  break is short enough. Lengths aren't known, so it does even if it's a whole showing.
+- A program that news moves to another channel isn't joined. The second channel uses a repeat or a
+  run, or is unlicensed.
+- A channel that starts along with a resumed part is taken to show the same thing. The exception is a
+  channel that has already been in that airing and can't resume it, which counts as a repeat or a run.
+- A delayed channel, such as one an hour behind, is a free repeat only if the run's first transmission
+  has ended. Otherwise it costs a run, even under `one_run`, unless `simulcast_within_minutes` covers
+  the delay. If a simulcast's channels start together and end apart, the first transmission is that of
+  the channel whose name comes first.
+- All of a transmission has to be within one license's dates, even if a renewal starts at the midnight
+  that it crosses. A program that resumes after that midnight spends a run of the renewal too.
+- The repeat window starts at the start of the run's first transmission.
+- A free repeat opens a streaming window, unless the contract's `opened_by` says otherwise.
 - Each part of an interrupted program is checked against the dates by itself. A program that never
   resumes still uses its run or repeat, and opens its streaming window.
 - An unlicensed transmission uses no run and opens no window. What follows it is judged by itself.
@@ -57,8 +54,8 @@ SPEC.md is silent on these. Each has the answer that the program gives today.
 - Transmissions that start at the same moment are counted in order of their channels' names.
 - Repeat windows and breaks are elapsed time, and include their last instant. Streaming days go by
   the Finnish clock, and close at the earlier moment if a clock change leaves doubt.
-- If several licenses miss a transmission, the reason given is that of the nearest miss: no runs
-  left, then the channel, then the dates.
+- If several licenses miss a row that names none, the reason given is that of the nearest miss: no
+  runs left, then the channel, then the dates.
 - Under `first_run`, each license has a premiere of its own, so a renewal opens a window again.
 - A CSV file's other columns are ignored, but two with the same heading are refused.
 - `--today` only decides which licenses have ended. Every row of the log counts, whatever its date.

@@ -215,3 +215,70 @@ test "a reader that goes away ends the tool with 141" with scenarios {
     expect process.wait_for_exit(1m) == 141
   })
 }
+
+// A has one run on TV1 or TV2. B ends later, and has one on TV1.
+const wide_a: Str =
+  `"episodes": [1], "channels": ["TV1", "TV2"], "runs": 1, "streaming": {"days": 7}`
+
+const narrow_b: Str = `"episodes": [1], "channels": ["TV1"], "runs": 1, "streaming": {"days": 30}`
+
+// Writes c.json, in which A ends in June and B in December, and a log with a license column.
+fn write_overlapping(a_terms: Str, b_terms: Str, rows: Str) {
+  both = `"series": "Jäätie", "first_day": "2027-01-01"`
+  write_file(
+    "c.json",
+    "[\{\"id\": \"A\", {both}, \"last_day\": \"2027-06-30\", {a_terms}},"
+      + "\{\"id\": \"B\", {both}, \"last_day\": \"2027-12-31\", {b_terms}}]",
+  )
+  write_file("log.csv", "series,episode,channel,start,end,interrupted,license\n{rows}")
+}
+
+test "naming the license of an earlier row leaves the other's run for a later one" with scenarios {
+  rows = """
+    Jäätie,1,TV1,2027-01-04 21:00,2027-01-04 21:50,,B
+    Jäätie,1,TV2,2027-03-01 21:00,2027-03-01 21:50,,
+    """
+  counted = """
+    row        start             channel  series  episode  counted as
+    log.csv:2  2027-01-04 21:00  TV1      Jäätie  1        B run 1: new run
+    log.csv:3  2027-03-01 21:00  TV2      Jäätie  1        A run 1: new run
+
+    """
+  streamed = """
+    series  episode  license  opens             closes
+    Jäätie  1        A        2027-03-01 21:00  2027-03-08 21:00
+    Jäätie  1        B        2027-01-04 21:00  2027-02-03 21:00
+
+    """
+  with_tool(() => {
+    write_overlapping(wide_a, narrow_b, rows)
+    expect run_command("log c.json log.csv") == CommandResult { stdout: counted }
+    expect run_command("streaming c.json log.csv") == CommandResult { stdout: streamed }
+  })
+}
+
+test "rows that name nothing join, resume and repeat a named row's airing" with scenarios {
+  a = `"episodes": [1], "channels": ["TV1"], "runs": 1`
+  b = `"episodes": [1], "channels": ["TV1", "TV2"], "runs": 1, "simulcast": "one_run", `
+    + `"free_repeats": {"count": 1, "within_hours": 48}`
+  rows = """
+    Jäätie,1,TV1,2027-01-04 21:00,2027-01-04 21:20,yes,b
+    Jäätie,1,TV2,2027-01-04 21:00,2027-01-04 21:50,,
+    Jäätie,1,TV1,2027-01-04 21:45,2027-01-04 22:15,,
+    Jäätie,1,TV1,2027-01-05 14:00,2027-01-05 14:50,,B
+    Jäätie,1,TV1,2027-02-01 21:00,2027-02-01 21:50,,
+    """
+  stdout = """
+    row        start             channel  series  episode  counted as
+    log.csv:2  2027-01-04 21:00  TV1      Jäätie  1        B run 1: new run
+    log.csv:3  2027-01-04 21:00  TV2      Jäätie  1        B run 1: simulcast
+    log.csv:4  2027-01-04 21:45  TV1      Jäätie  1        B run 1: resumed
+    log.csv:5  2027-01-05 14:00  TV1      Jäätie  1        B run 1: free repeat
+    log.csv:6  2027-02-01 21:00  TV1      Jäätie  1        A run 1: new run
+
+    """
+  with_tool(() => {
+    write_overlapping(a, b, rows)
+    expect run_command("log c.json log.csv") == CommandResult { stdout }
+  })
+}

@@ -19,19 +19,21 @@ pub type Account {
     @terms.period.start <= run.airings[0].transmissions[0].on_air.start
   }
   claim every sent: Transmission {
-    if @runs.sum(run => run.copies_of(sent)) > 0 { is_covered(sent, @episode, @terms) }
+    if @runs.sum(run => run.copies_of(sent)) > 0 { is_covered(sent, @license, @episode, @terms) }
   }
 
 // Why a transmission is unlicensed, from the farthest miss to the nearest.
-pub table Reason | label: Str {
-  no_license     | "no license has this episode"
-  outside_dates  | "outside the license's dates"
-  wrong_channel  | "not a licensed channel"
-  no_runs_left   | "no runs left"
+pub table Reason  | label: Str {
+  no_license      | "no license has this episode"
+  no_such_license | "no license of that name has this episode"
+  outside_dates   | "outside the license's dates"
+  wrong_channel   | "not a licensed channel"
+  no_runs_left    | "no runs left"
 }
 
-pub spec fn is_covered(sent: Transmission, episode: Episode, terms: Terms) -> Bool {
-  sent.episode.series.key == episode.series.key
+pub spec fn is_covered(sent: Transmission, license: Name, episode: Episode, terms: Terms) -> Bool {
+  not sent.names_other_than(license)
+    and sent.episode.series.key == episode.series.key
     and sent.episode.name.key == episode.name.key
     and terms.period.start <= sent.on_air.start
     and sent.on_air.end <= terms.period.end
@@ -40,6 +42,12 @@ pub spec fn is_covered(sent: Transmission, episode: Episode, terms: Terms) -> Bo
 
 pub spec fn Account.copies_of(self, wanted: Transmission) -> Int {
   @runs.sum(run => run.copies_of(wanted))
+}
+
+pub spec fn Account.pays_for_no_other(self) -> Bool {
+  every sent: Transmission {
+    if @copies_of(sent) > 0 and sent.license is some(named) { named.key == @license.key }
+  }
 }
 
 pub spec fn Account.has_break(self, wanted: Break) -> Bool {
@@ -56,19 +64,20 @@ pub spec fn Account.airing_count(self) -> Int { @runs.sum(run => run.airings.siz
 // The four ways in which an account can have room for a transmission. These call none of the code
 // that they judge.
 pub spec fn Account.can_resume(self, next: Transmission) -> Bool {
-  is_covered(next, @episode, @terms) and any run in @runs { run.can_resume(next, @terms) }
+  is_covered(next, @license, @episode, @terms) and any run in @runs { run.can_resume(next, @terms) }
 }
 
 pub spec fn Account.can_simulcast(self, next: Transmission) -> Bool {
-  is_covered(next, @episode, @terms) and any run in @runs { run.can_simulcast(next, @terms) }
+  is_covered(next, @license, @episode, @terms)
+    and any run in @runs { run.can_simulcast(next, @terms) }
 }
 
 pub spec fn Account.can_repeat(self, next: Transmission) -> Bool {
-  is_covered(next, @episode, @terms) and any run in @runs { run.can_repeat(next, @terms) }
+  is_covered(next, @license, @episode, @terms) and any run in @runs { run.can_repeat(next, @terms) }
 }
 
 pub spec fn Account.can_spend(self, next: Transmission) -> Bool {
-  is_covered(next, @episode, @terms) and @runs.size < @terms.runs
+  is_covered(next, @license, @episode, @terms) and @runs.size < @terms.runs
 }
 
 pub spec fn Account.is_free_for(self, next: Transmission) -> Bool {
@@ -86,7 +95,7 @@ pub spec fn Account.has_spent_on(self, sent: Transmission) -> Bool {
 // A run that began earlier would take it for free. One that begins at the same moment may have been
 // counted after it.
 pub spec fn Account.has_earlier_run_for(self, sent: Transmission) -> Bool {
-  is_covered(sent, @episode, @terms) and any run in @runs {
+  is_covered(sent, @license, @episode, @terms) and any run in @runs {
     run.airings[0].transmissions[0].on_air.start < sent.on_air.start
       and run.is_free_for(sent, @terms)
   }
@@ -119,8 +128,9 @@ pub fn Account.runs_left_on(self, day: Date) -> Size {
 
 // Returns why the license can't cover this transmission, however many runs it has left.
 pub fn Account.mismatch(self, sent: Transmission) -> Reason? {
-  claim (result is none) == is_covered(sent, @episode, @terms)
+  claim (result is none) == is_covered(sent, @license, @episode, @terms)
 
+  if not sent.may_use(@license) { return :no_such_license }
   if not sent.episode.is_same(@episode) { return :no_license }
   if not @terms.period.contains(sent.on_air) { return :outside_dates }
   if not @terms.channels.any(channel => channel.is_same(sent.channel)) { return :wrong_channel }

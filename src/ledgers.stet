@@ -194,6 +194,13 @@ pub fn fold(licenses: [License], transmissions: [Transmission]) -> Ledger {
   claim if succeeds { are_granted(result.accounts, licenses) }
   claim if succeeds { are_complete(result.accounts, licenses) }
 
+  // A transmission that names a license is in no run of another.
+  claim if succeeds {
+    every _, held in result.accounts {
+      every account in held { account.pays_for_no_other() }
+    }
+  }
+
   // No episode uses more runs than its license bought.
   claim if succeeds {
     every license in licenses {
@@ -398,7 +405,7 @@ fn Ledger.record(edit self, next: Transmission, rest: Period?) {
   refusal: Reason? = if edit @accounts.get(next.episode.key()) is some(held) {
     charge(edit held, next, rest)
   } else {
-    :no_license
+    nearest_miss([], next)
   }
 
   if refusal is some(reason) { @unlicensed.push(Unlicensed { transmission: next, reason }) }
@@ -463,5 +470,6 @@ fn cheapest_place(accounts: [Account], next: Transmission) -> (Int, Role)? {
 
 fn nearest_miss(accounts: [Account], refused: Transmission) -> Reason {
   reasons = accounts.map(account => account.mismatch(refused) else Reason.no_runs_left)
-  reasons.max_by(reason => Int(reason)) else :no_license
+  farthest: Reason = if refused.license is none { :no_license } else { :no_such_license }
+  reasons.max_by(reason => Int(reason)) else farthest
 }

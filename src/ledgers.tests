@@ -1,5 +1,5 @@
 import ./licenses { FreeRepeats, Terms }
-import ./samples { cut_off, episode, license, name, period, plain_terms, sent }
+import ./samples { cut_off, episode, license, name, period, plain_terms, sent, under }
 
 fn Ledger.left(self, number: Str) -> List<Text> {
   @accounts[episode(number).key()].map(account => "{account.license} {account.runs_left()}")
@@ -83,4 +83,26 @@ test "entries may share an id if they share no episode" {
   more = License { ..license("A"), episodes: [name("3")] }
   other_series = License { ..license("A"), series: name("Karppi") }
   expect fold([license("A"), more, other_series], []).all_accounts().size == 5
+}
+
+test "a license is named as other names are matched" {
+  log = [under(each("Ä-1", " ä-1 ", "a\u{308}-1"), sent("TV1", 0h))]
+  expect fold([license("A-1"), license("Ä-1")], log).left("1") == ["A-1 2", "Ä-1 1"]
+}
+
+test "a row that names a license is told so, even if no license at all has its episode" {
+  unknown = Transmission { ..sent("TV1", 0h), episode: episode("3") }
+  expect fold([license("A")], [under(each("A", "B"), unknown)]).reasons() == [:no_such_license]
+}
+
+test "no run is held back for a later row that names its license" {
+  one = Terms { ..plain_terms(), runs: 1 }
+  ledger =
+    fold([license("A", one), license("B", one)], [under("A", sent("TV1", 9h)), sent("TV1", 0h)])
+  expect ledger.left("1") == ["A 0", "B 1"] and ledger.reasons() == [:no_runs_left]
+}
+
+test "rows that name different licenses still can't have a channel at once" {
+  log = [under("A", sent("TV1", 0h)), under("B", sent("TV1", 0h))]
+  expect fold([license("A"), license("B")], log) fails :overlap(_, _)
 }

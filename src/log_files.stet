@@ -44,6 +44,7 @@ fn read_row(row: csv.Reader, source: Str) -> Transmission {
     on_air: Period.between(time_in(row, "start"), time_in(row, "end"))
       else fail bad_cell(row, "end", "has to be after start"),
     is_interrupted: is_interrupted(row),
+    license: Name.read(row.get("license") else ""),
   }
 }
 

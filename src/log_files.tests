@@ -1,4 +1,4 @@
-import ./samples { cut_off, sent }
+import ./samples { cut_off, sent, under }
 
 const headings: Str = "series,episode,channel,start,end,interrupted\n"
 
@@ -55,4 +55,14 @@ test "a row that lacks a cell is refused, and never skipped as an empty one" {
 test "a row that says no wasn't interrupted" {
   text = headings + "S,1,TV1,2027-01-01 00:00,2027-01-01 01:00,{each("no", " No ")}"
   expect parse(text, :log, "log").map(row => row.is_interrupted) == [false]
+}
+
+test "a row may name its license, in a log or a schedule" {
+  text = "series,episode,channel,start,end,interrupted, License\n"
+    + "Sorjonen,1,TV1,2027-01-01 00:00,2027-01-01 01:00,, L-1 \n"
+    + "Sorjonen,1,TV1,2027-01-01 01:00,2027-01-01 02:00,,{each("", " ", "\u{a0}")}\n"
+  expect parse(text, each(Kind.all), "log") == [
+    Transmission { ..under("L-1", sent("TV1", 0h)), reference: "log:2" },
+    Transmission { ..sent("TV1", 1h), reference: "log:3" },
+  ]
 }

@@ -282,3 +282,88 @@ test "rows that name nothing join, resume and repeat a named row's airing" with 
     expect run_command("log c.json log.csv") == CommandResult { stdout }
   })
 }
+
+test "a named row that its license misses gets that license's reason" with scenarios {
+  a = `"episodes": [1], "channels": ["TV1"], "runs": 1`
+  b = `"episodes": [1, 2], "channels": ["TV1", "TV2"], "runs": 5`
+  rows = """
+    Jäätie,1,TV1,2027-01-04 21:00,2027-01-04 21:50,,
+    Jäätie,1,TV1,2027-02-01 21:00,2027-02-01 21:50,,A
+    Jäätie,1,TV2,2027-03-01 21:00,2027-03-01 21:50,,A
+    Jäätie,2,TV1,2027-04-01 21:00,2027-04-01 21:50,,A
+    Jäätie,1,TV1,2027-05-01 21:00,2027-05-01 21:50,,C
+    Jäätie,1,TV1,2027-07-01 21:00,2027-07-01 21:50,,A
+    """
+  stdout = """
+    series  episode  license  last day    runs  used  left  lapsed
+    Jäätie  1        A        2027-06-30     1     1     0       0
+    Jäätie  1        B        2027-12-31     5     0     5       0
+    Jäätie  2        B        2027-12-31     5     0     5       0
+
+    5 unlicensed:
+    row        start             channel  series  episode  reason
+    log.csv:3  2027-02-01 21:00  TV1      Jäätie  1        no runs left
+    log.csv:4  2027-03-01 21:00  TV2      Jäätie  1        not a licensed channel
+    log.csv:5  2027-04-01 21:00  TV1      Jäätie  2        no license of that name has this episode
+    log.csv:6  2027-05-01 21:00  TV1      Jäätie  1        no license of that name has this episode
+    log.csv:7  2027-07-01 21:00  TV1      Jäätie  1        outside the license's dates
+
+    """
+  with_tool(() => {
+    write_overlapping(a, b, rows)
+    expect run_command("left c.json log.csv --today 2027-08-01")
+      == CommandResult { exit_code: 1, stdout }
+  })
+}
+
+test "a named row doesn't take another license's free repeat" with scenarios {
+  b = `"episodes": [1], "channels": ["TV1"], "runs": 1`
+  a = b + `, "free_repeats": {"count": 1, "within_hours": 48}`
+  rows = """
+    Jäätie,1,TV1,2027-01-04 21:00,2027-01-04 21:50,,
+    Jäätie,1,TV1,2027-01-05 14:00,2027-01-05 14:50,,B
+    Jäätie,1,TV1,2027-01-05 23:00,2027-01-05 23:50,,B
+    Jäätie,1,TV1,2027-01-06 14:00,2027-01-06 14:50,,
+    """
+  stdout = """
+    row        start             channel  series  episode  counted as
+    log.csv:2  2027-01-04 21:00  TV1      Jäätie  1        A run 1: new run
+    log.csv:3  2027-01-05 14:00  TV1      Jäätie  1        B run 1: new run
+    log.csv:4  2027-01-05 23:00  TV1      Jäätie  1        UNLICENSED: no runs left
+    log.csv:5  2027-01-06 14:00  TV1      Jäätie  1        A run 1: free repeat
+
+    """
+  with_tool(() => {
+    write_overlapping(a, b, rows)
+    expect run_command("log c.json log.csv") == CommandResult { exit_code: 1, stdout }
+  })
+}
+
+test "a schedule may name licenses, but that frees no run which the log has spent" with scenarios {
+  headings = "series,episode,channel,start,end,interrupted\n"
+  both = """
+    License;series;episode;channel;start;end
+    B;Jäätie;1;TV1;2027-01-04 21:00;2027-01-04 21:50
+    ;Jäätie;1;TV2;2027-03-01 21:00;2027-03-01 21:50
+    """
+  march = """
+    series,episode,channel,start,end,license
+    Jäätie,1,TV2,2027-03-01 21:00,2027-03-01 21:50,A
+    """
+  stdout = """
+    1 breach:
+    row         start             channel  series  episode  reason
+    plan.csv:2  2027-03-01 21:00  TV2      Jäätie  1        no runs left
+
+    """
+  with_tool(() => {
+    write_overlapping(wide_a, narrow_b, "")
+    write_file("log.csv", headings)
+    write_file("plan.csv", both)
+    expect run_command("check c.json log.csv plan.csv") == CommandResult { stdout: "no breaches\n" }
+
+    write_file("log.csv", "{headings}Jäätie,1,TV1,2027-01-04 21:00,2027-01-04 21:50,\n")
+    write_file("plan.csv", march)
+    expect run_command("check c.json log.csv plan.csv") == CommandResult { exit_code: 1, stdout }
+  })
+}

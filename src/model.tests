@@ -32,7 +32,16 @@ data Deal {
   opener: Opener,
 }
 
-data Row { series: Int, episode: Int, channel: Int, start: Int, end: Int, is_cut: Bool }
+data Row {
+  series: Int,
+  episode: Int,
+  channel: Int,
+  start: Int,
+  end: Int,
+  is_cut: Bool,
+  named: Int? = none,
+}
+
 data Case { deals: List<Deal>, rows: List<Row> }
 
 // The library gets a case as records, whose licenses may start and end at any hour, or as the text
@@ -114,10 +123,18 @@ fn offers(deal: Deal, rows: [Row], history: [Counted], row: Row) -> List<Counted
   found
 }
 
+// A row that names a deal is counted as if there were no other.
+fn deals_for(deals: [Deal], row: Row) -> List<Deal> {
+  deals.filter(deal => row.named is none or row.named == deal.id)
+}
+
 fn reason(deals: [Deal], row: Row) -> Reason {
-  with_episode = deals.filter(deal => has_episode(deal, row))
+  with_episode = deals_for(deals, row).filter(deal => has_episode(deal, row))
   in_dates = with_episode.filter(deal => is_in_dates(deal, row))
-  if with_episode.is_empty() { return :no_license }
+  if with_episode.is_empty() {
+    return if row.named is none { :no_license } else { :no_such_license }
+  }
+
   if in_dates.is_empty() { return :outside_dates }
   if in_dates.any(deal => deal.channels.has(row.channel)) { :no_runs_left } else { :wrong_channel }
 }
@@ -130,7 +147,7 @@ fn model(deals: [Deal], rows: [Row]) -> (List<Standing>, List<Counted>) {
   preferred: List<Role> = [:resumed, :simulcast, :free_repeat, :new_run]
   var standings = List<Standing>(), history = List<Counted>()
   for row in in_order(rows) {
-    choices = deals.flat_map(deal => offers(deal, rows, history, row))
+    choices = deals_for(deals, row).flat_map(deal => offers(deal, rows, history, row))
     best = choices.min_by(
       each => (preferred.find(each.role) else 9, deals[each.deal].end, each.deal, each.run)
     )
@@ -241,8 +258,17 @@ fn draw_rows(edit rng: Rng, origin: Int) -> List<Row> {
   rows
 }
 
+// The desk names a deal on a few of the rows, or on most. Now and then it's one that doesn't exist.
+fn draw_names(edit rng: Rng, rows: [Row], deal_count: Int) -> List<Row> {
+  share = if rng.chance(0.5) { 0.3 } else { 0.8 }
+  rows.map(row => {
+    id = if rng.chance(0.1) { deal_count } else { rng.below(deal_count) }
+    if rng.chance(share) { Row { ..row, named: id } } else { row }
+  })
+}
+
 // Most cases begin on the day that the clocks change, or a streaming window's length before it.
-fn draw_case(seed: Int, source: Source) -> Case {
+fn draw_case(seed: Int, source: Source, has_names: Bool = false) -> Case {
   var rng = random.new(seed), deals = List<Deal>()
   day = one_of(edit rng, [40, 180, spring_day, spring_day, autumn_day, autumn_day])
     - one_of(edit rng, [0, 0, 1, 1, 1, 2, 30])
@@ -252,7 +278,8 @@ fn draw_case(seed: Int, source: Source) -> Case {
     deals.push(draw_deal(edit rng, id, start, end))
   }
 
-  Case { deals, rows: draw_rows(edit rng, origin) }
+  rows = draw_rows(edit rng, origin)
+  Case { rows: if has_names { draw_names(edit rng, rows, deals.size) } else { rows }, deals }
 }
 
 fn to_license(deal: Deal) -> License {
@@ -287,6 +314,7 @@ fn to_transmission(row: Row) -> Transmission {
       name: samples.name("{row.episode}"),
     },
     is_interrupted: row.is_cut,
+    license: row.named.map(id => samples.name("{id}")),
   }
 }
 
@@ -314,7 +342,8 @@ fn contract_json(deal: Deal) -> Text {
 fn log_line(row: Row) -> Text {
   times = "{model_clock.time_text(row.start)},{model_clock.time_text(row.end)}"
   names = typed("Series {row.series},{row.episode},TV{row.channel}", row)
-  "{names},{times},{if row.is_cut { "yes" } else { "" }}"
+  named = row.named.map(id => "{id}") else ""
+  "{names},{times},{if row.is_cut { "yes" } else { "" }},{named}"
 }
 
 fn licenses_from(source: Source, deals: [Deal]) -> List<License> {
@@ -329,7 +358,8 @@ fn transmissions_from(source: Source, rows: [Row], kind: log_files.Kind) -> List
     :records => rows.map(to_transmission)
     :files => {
       lines = rows.map(log_line).join("\n")
-      log_files.parse("series,episode,channel,start,end,interrupted\n{lines}", kind, kind.name)
+      headings = "series,episode,channel,start,end,interrupted,license"
+      log_files.parse("{headings}\n{lines}", kind, kind.name)
     }
   }
 }
@@ -366,8 +396,8 @@ fn compare(case: Case, source: Source) -> List<Standing> {
 
 // Makes a schedule of some rows, mostly the latest, and compares the breaches. Returns whether each
 // breach was a proposed row.
-fn compare_schedule(seed: Int, source: Source) -> List<Bool> {
-  Case { deals, rows } = draw_case(seed, source)
+fn compare_schedule(seed: Int, source: Source, has_names: Bool) -> List<Bool> {
+  Case { deals, rows } = draw_case(seed, source, has_names)
   var rng = random.stream(seed, 1), logged = List<Row>(), proposed = List<Row>()
   now = rng.choice(rows)?.start else 0
   for row in rows {
@@ -399,16 +429,21 @@ fn compare_schedule(seed: Int, source: Source) -> List<Bool> {
 fn unlabeled(sent: Transmission) -> Transmission { Transmission { ..sent, reference: "" } }
 
 test "the library agrees with the model" (seed: Int) {
-  for source in Source.all { _ = compare(draw_case(seed, source), source) }
+  for source in Source.all {
+    for has_names in [false, true] { _ = compare(draw_case(seed, source, has_names), source) }
+  }
 }
 
 test "a schedule's breaches agree with the model" (seed: Int) {
-  for source in Source.all { _ = compare_schedule(seed, source) }
+  for source in Source.all {
+    for has_names in [false, true] { _ = compare_schedule(seed, source, has_names) }
+  }
 }
 
 test "the drawn schedules pass, breach, and take the runs of logged rows" {
   source = each(Source.all)
-  outcomes = List.filled_by(300, seed => compare_schedule(seed, source))
+  has_names = each(false, true)
+  outcomes = List.filled_by(300, seed => compare_schedule(seed, source, has_names))
   expect outcomes.count(each => each.is_empty()) > 20
   expect outcomes.count(each => each.has(true)) > 20
   expect outcomes.count(each => each.has(false)) > 20
@@ -416,13 +451,19 @@ test "the drawn schedules pass, breach, and take the runs of logged rows" {
 
 test "the drawn logs reach every role and every reason" {
   source = each(Source.all)
+  has_names = each(false, true)
   var seen = List<Standing>()
-  for seed in 0..300 { seen.append(compare(draw_case(seed, source), source)) }
+  for seed in 0..300 {
+    seen.append(compare(draw_case(seed, source, has_names), source))
+  }
+
   for role in Role.all {
     expect seen.count(each => each is :in_run(_, _, had) and had == role) > 20
   }
 
-  for why in Reason.all { expect seen.count(each => each == :unlicensed(why)) > 20 }
+  for why in Reason.all.filter(why => has_names or why is not :no_such_license) {
+    expect seen.count(each => each == :unlicensed(why)) > 20
+  }
 }
 
 test "the drawn files reach a license's last minute, and the hours in which the clocks change" {

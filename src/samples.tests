@@ -40,3 +40,7 @@ pub fn sent(channel: Str, start: Duration, length: Duration = 1h) -> Transmissio
 pub fn cut_off(channel: Str, start: Duration, length: Duration = 20m) -> Transmission {
   Transmission { ..sent(channel, start, length), is_interrupted: true }
 }
+
+pub fn under(id: Str, transmission: Transmission) -> Transmission {
+  Transmission { ..transmission, license: name(id) }
+}

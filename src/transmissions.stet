@@ -9,6 +9,17 @@ pub data Transmission {
   channel: Name,
   on_air: Period,
   is_interrupted: Bool = false,  // It was cut off, as by breaking news.
+  license: Name? = none,  // The id of the only license that may pay for it, if the desk names one.
+}
+
+pub spec fn Transmission.names_other_than(self, license: Name) -> Bool {
+  @license is some(named) and named.key != license.key
+}
+
+pub fn Transmission.may_use(self, license: Name) -> Bool {
+  claim result == not @names_other_than(license)
+
+  if @license is some(named) { named.is_same(license) } else { true }
 }
 
 // A key to sort by. Ties go by name, so that no answer depends on the order of a log's rows.

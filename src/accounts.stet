@@ -1,6 +1,6 @@
 // What one license has spent on one episode.
 import time { Date }
-import ./breaks { Break }
+import ./breaks { Break, is_next_under }
 import ./calendar { Period }
 import ./licenses { Terms }
 import ./names { Episode, Name }
@@ -52,6 +52,16 @@ pub spec fn Account.pays_for_no_other(self) -> Bool {
 
 pub spec fn Account.has_break(self, wanted: Break) -> Bool {
   any run in @runs { run.has_break(wanted) }
+}
+
+// Each of its cut-off parts has the rest that the log gives it under this license, and no other.
+pub spec fn Account.has_breaks_of(self, log: [Transmission]) -> Bool {
+  every each: Break {
+    @has_break(each)
+      == (@copies_of(each.cut) > 0
+        and each.cut.is_interrupted
+        and is_next_under(each.cut, each.rest, @license, log))
+  }
 }
 
 pub spec fn Account.has_same_grant(self, other: Account) -> Bool {
@@ -150,8 +160,8 @@ pub fn Account.accepts(self, next: Transmission, role: Role) -> Bool {
   @runs.any(run => run.accepts(next, role, @terms))
 }
 
-// Transmissions have to be added in the order that they started, each with its rest from
-// `breaks.find_rests`.
+// Transmissions have to be added in the order that they started, and one that was cut off with its
+// rest from `Lookahead.next_under`.
 pub fn Account.add(edit self, take next: Transmission, role: Role, rest: Period? = none) {
   proved require @accepts(next, role)
   claim every wanted: Transmission {

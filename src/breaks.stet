@@ -1,11 +1,18 @@
 // Finds when each interrupted program is next on its channel. That has to be known ahead, since
 // another channel may start along with the rest of the program, and a moment sooner.
 import ./calendar { Period }
-import ./names { EpisodeKey }
+import ./names { EpisodeKey, Name }
 import ./transmissions { Transmission }
 
 // `rest` is when the episode is next on that channel, which may be too late to resume it.
 pub data Break { cut: Transmission, rest: Period }
+
+// A log in order of time, with the position of the next row that has each one's episode and
+// channel.
+pub type Lookahead { pub readonly log: [Transmission], links: List<Int?> }
+  claim are_in_order(@log)
+  claim @links.size == @log.size
+  claim every i in 0..@log.size { is_link(@log, i, @links[i]) }
 
 pub spec fn slot_of(sent: Transmission) -> (EpisodeKey, Text) {
   ((sent.episode.series.key, sent.episode.name.key), sent.channel.key)
@@ -17,48 +24,79 @@ pub spec fn comes_after(cut: Transmission, later: Transmission) -> Bool {
   is_same_slot(cut, later) and cut.on_air.start < later.on_air.start
 }
 
-// The part was cut off, and `rest` is the first time after it that the log has it on its channel.
-pub spec fn is_rest_of(cut: Transmission, rest: Period, log: [Transmission]) -> Bool {
-  cut.is_interrupted
-    and (any later in log { comes_after(cut, later) and later.on_air == rest })
+pub spec fn may_follow(cut: Transmission, later: Transmission, license: Name) -> Bool {
+  comes_after(cut, later) and not later.names_other_than(license)
+}
+
+// `next` is the first time after `sent` that the log has it on its channel, leaving out the rows
+// that name another license.
+pub spec fn is_next_under(
+  sent: Transmission,
+  next: Period,
+  license: Name,
+  log: [Transmission],
+) -> Bool {
+  (any later in log { may_follow(sent, later, license) and later.on_air == next })
     and every later in log {
-      not comes_after(cut, later) or rest.start <= later.on_air.start
+      not may_follow(sent, later, license) or next.start <= later.on_air.start
     }
 }
 
-// Returns the rest of each transmission, or none if it wasn't cut off or nothing follows it.
-pub fn find_rests(ordered: [Transmission]) -> List<Period?> {
-  proved require every i in 0..ordered.size {
+pub spec fn are_in_order(log: [Transmission]) -> Bool {
+  every i in 0..log.size {
     every j in 0..i {
-      not is_same_slot(ordered[j], ordered[i]) or comes_after(ordered[j], ordered[i])
+      not is_same_slot(log[j], log[i]) or comes_after(log[j], log[i])
     }
   }
+}
 
-  claim result.size == ordered.size
-  claim every i, cut in ordered {
-    every rest: Period { (result[i] == rest) == is_rest_of(cut, rest, ordered) }
-  }
+spec fn is_link(log: [Transmission], from: Int, to: Int?) -> Bool {
+  0 <= from < log.size
+    and (to is none
+      or (to is some(at) and from < at < log.size and is_same_slot(log[from], log[at])))
+    and every between in from + 1..(to else log.size) { not is_same_slot(log[from], log[between]) }
+}
 
-  var rests = List<Period?>.filled(ordered.size, none), waiting = Map<(EpisodeKey, Text), Int>()
-  for at, next in ordered {
-    invariant every slot, i in waiting {
-      0 <= i < at and slot_of(ordered[i]) == slot and ordered[i].is_interrupted and rests[i] is none
+pub fn Lookahead.new(log: [Transmission]) -> Lookahead {
+  proved require are_in_order(log)
+  claim result.log == log
+
+  var links = List<Int?>.filled(log.size, none), latest = Map<(EpisodeKey, Text), Int>()
+  for at, next in log {
+    invariant every slot, i in latest {
+      0 <= i < at and slot_of(log[i]) == slot and links[i] is none
     }
 
-    invariant every i, cut in ordered {
-      match rests[i] {
-        some(rest) => i < at and is_rest_of(cut, rest, ordered)
+    invariant every i, sent in log {
+      match links[i] {
+        some(_) => i < at and is_link(log, i, links[i])
         none => i >= at
-          or not cut.is_interrupted
-          or (waiting.get(slot_of(cut)) == i
-            and every j in i + 1..at { not is_same_slot(cut, ordered[j]) })
+          or (latest.get(slot_of(sent)) == i
+            and every j in i + 1..at { not is_same_slot(sent, log[j]) })
       }
     }
 
     key = (next.episode.key(), next.channel.key)
-    if waiting.swap_remove(key) is some(cut) { rests[cut] = next.on_air }
-    if next.is_interrupted { waiting[key] = at }
+    if latest.get(key) is some(before) { links[before] = at }
+    latest[key] = at
   }
 
-  rests
+  Lookahead { log, links }
+}
+
+// Returns when the row at `from` is next followed on its channel by one that the license may have.
+pub fn Lookahead.next_under(self, from: Int, license: Name) -> Period? {
+  proved require 0 <= from < @log.size
+  claim every next: Period {
+    (result == next) == is_next_under(@log[from], next, license, @log)
+  }
+
+  var at = from
+  loop {
+    invariant from <= at < @log.size and is_same_slot(@log[from], @log[at])
+    invariant every passed in from + 1..=at { not may_follow(@log[from], @log[passed], license) }
+
+    at = try @links[at]
+    if @log[at].may_use(license) { return @log[at].on_air }
+  }
 }

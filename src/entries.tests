@@ -1,6 +1,6 @@
 import ./ledgers
 import ./licenses { FreeRepeats, Terms }
-import ./samples { cut_off, license, name, plain_terms, sent }
+import ./samples { cut_off, license, name, plain_terms, sent, under }
 
 fn standings(simulcast: licenses.Simulcast) -> List<Standing> {
   terms = Terms { ..plain_terms(), simulcast, free_repeats: FreeRepeats { count: 1, window: 48h } }
@@ -77,4 +77,29 @@ test "a simulcast is one run, whichever of its channels is cut off before the la
   log = [cut_off(cut, 0h, 2m), sent(whole, 0h), sent("Teema", 3m)]
   terms = Terms { ..plain_terms(), simulcast: :one_run, channels: log.map(each => each.channel) }
   expect ledgers.fold([license("A", terms)], log).all_accounts()[0].runs.size == 1
+}
+
+// A ends first, so it's chosen wherever the two tie.
+fn with_two(simulcast: licenses.Simulcast, log: [Transmission]) -> List<Standing> {
+  terms = Terms { ..plain_terms(), simulcast, free_repeats: FreeRepeats { count: 1, window: 48h } }
+  sooner = license("A", Terms { ..terms, period: samples.period(0h, 500h) })
+  list(ledgers.fold([license("B", terms), sooner], log)).map(entry => entry.standing)
+}
+
+test "a channel along with a row that names another license isn't along with the rest" {
+  other = under(each("B", "nobody"), sent("TV1", 1h))
+  log = [cut_off("TV1", 0h), other, under("A", sent("TV2", 1h + each(-5m, 0m, 5m)))]
+  expect with_two(each(licenses.Simulcast.all), log).has(:in_run(name("A"), 1, :free_repeat))
+}
+
+test "a later row may still be the rest, and a channel may go out along with that" {
+  rest = each(sent("TV1", 3h), under("a", sent("TV1", 3h)))
+  log = [cut_off("TV1", 0h), under("B", sent("TV1", 1h)), rest, under("A", sent("TV2", 3h - 1m))]
+  expect with_two(:one_run, log)[1..] == [
+    :in_run(name("B"), 1, :new_run),
+    :in_run(name("A"), 1, :simulcast),
+    :in_run(name("A"), 1, :resumed),
+  ]
+  expect with_two(:per_channel, log)[2..]
+    == [:in_run(name("A"), 2, :new_run), :in_run(name("A"), 1, :resumed)]
 }

@@ -2,8 +2,8 @@
 part proofs/ledgers
 
 import ./accounts { Account, Reason }
-import ./breaks { Break, is_rest_of, slot_of }
-import ./calendar { Period }
+import ./breaks { Lookahead, slot_of }
+import ./calendar
 import ./licenses { License }
 import ./names { Episode, EpisodeKey, Name }
 import ./transmissions { Role, Transmission }
@@ -158,22 +158,9 @@ pub spec fn Ledger.has_spent_on(self, sent: Transmission) -> Bool {
   }
 }
 
-pub spec fn Ledger.has_break(self, wanted: Break) -> Bool {
-  any _, held in @accounts {
-    any account in held { account.has_break(wanted) }
-  }
-}
-
-// Each break is one that the log has, and of the counted parts only unlicensed ones lack theirs.
-pub spec fn Ledger.has_breaks_of(self, counted: [Transmission], log: [Transmission]) -> Bool {
-  every each: Break {
-    if is_rest_of(each.cut, each.rest, log) {
-      @has_break(each)
-        or not counted.has(each.cut)
-        or any refused in @unlicensed { refused.transmission == each.cut }
-    } else {
-      not @has_break(each)
-    }
+pub spec fn Ledger.has_breaks_of(self, log: [Transmission]) -> Bool {
+  every _, held in @accounts {
+    every account in held { account.has_breaks_of(log) }
   }
 }
 
@@ -221,13 +208,13 @@ pub fn fold(licenses: [License], transmissions: [Transmission]) -> Ledger {
   }
 
   // What's free depends on the breaks, so they have to be the log's own.
-  claim if succeeds { result.has_breaks_of(transmissions, transmissions) }
+  claim if succeeds { result.has_breaks_of(transmissions) }
 
   var ledger = Ledger { accounts: open_accounts(licenses) }
   ordered = transmissions.sorted_by(sent => sent.order())
   prove has_overlap(ordered) == has_overlap(transmissions)
   refuse_overlaps(ordered)
-  rests = breaks.find_rests(ordered)
+  ahead = Lookahead(ordered)
   for at, next in ordered {
     invariant are_granted(ledger.accounts, licenses)
     invariant are_complete(ledger.accounts, licenses)
@@ -245,12 +232,11 @@ pub fn fold(licenses: [License], transmissions: [Transmission]) -> Ledger {
       }
     }
 
-    invariant ledger.has_breaks_of(ordered[..at], ordered)
+    invariant ledger.has_breaks_of(ordered)
 
     // This is where the order of time matters.
     prove every sent in ordered[..at] { sent.on_air.start <= next.on_air.start }
-    prove every rest: Period { (rests[at] == rest) == is_rest_of(next, rest, ordered) }
-    ledger.record(next, rests[at])
+    ledger.record(ahead, at)
   }
 
   prove every license in licenses {
@@ -354,7 +340,11 @@ fn refuse_overlaps(ordered: [Transmission]) {
   }
 }
 
-fn Ledger.record(edit self, next: Transmission, rest: Period?) {
+// Counts the log's row at `at`.
+fn Ledger.record(edit self, ahead: Lookahead, at: Int) {
+  proved require 0 <= at < ahead.log.size
+  spec next = ahead.log[at]
+
   claim every wanted: Transmission {
     @copies_of(wanted) == (old self).copies_of(wanted) + if wanted == next { 1 } else { 0 }
   }
@@ -367,11 +357,7 @@ fn Ledger.record(edit self, next: Transmission, rest: Period?) {
     if are_complete(old @accounts, licenses) { are_complete(@accounts, licenses) }
   }
 
-  claim every each: Break {
-    @has_break(each)
-      == ((old self).has_break(each)
-        or ((old self).has_room_for(next) and each.cut == next and rest == each.rest))
-  }
+  claim if (old self).has_breaks_of(ahead.log) { @has_breaks_of(ahead.log) }
 
   // It's unlicensed just when no account in the whole ledger has room for it.
   claim if (old self).has_room_for(next) {
@@ -402,17 +388,21 @@ fn Ledger.record(edit self, next: Transmission, rest: Period?) {
     }
   }
 
-  refusal: Reason? = if edit @accounts.get(next.episode.key()) is some(held) {
-    charge(edit held, next, rest)
+  transmission = ahead.log[at]
+  refusal: Reason? = if edit @accounts.get(transmission.episode.key()) is some(held) {
+    charge(edit held, ahead, at)
   } else {
-    nearest_miss([], next)
+    nearest_miss([], transmission)
   }
 
-  if refusal is some(reason) { @unlicensed.push(Unlicensed { transmission: next, reason }) }
+  if refusal is some(reason) { @unlicensed.push(Unlicensed { transmission, reason }) }
 }
 
 // Adds a transmission to one of its episode's accounts, or returns why none can have it.
-fn charge(edit accounts: List<Account>, next: Transmission, rest: Period?) -> Reason? {
+fn charge(edit accounts: List<Account>, ahead: Lookahead, at: Int) -> Reason? {
+  proved require 0 <= at < ahead.log.size
+  spec next = ahead.log[at]
+
   claim every wanted: Transmission {
     copies_in(accounts, wanted)
       == copies_in(old accounts, wanted) + if result is none and wanted == next { 1 } else { 0 }
@@ -449,14 +439,14 @@ fn charge(edit accounts: List<Account>, next: Transmission, rest: Period?) -> Re
         or (has_run and not is_free and sent == next))
   }
 
-  claim every each: Break {
-    accounts.any(account => account.has_break(each))
-      == ((old accounts).any(account => account.has_break(each))
-        or (result is none and each.cut == next and rest == each.rest))
+  claim every i in 0..accounts.size {
+    if (old accounts)[i].has_breaks_of(ahead.log) { accounts[i].has_breaks_of(ahead.log) }
   }
 
-  (at, role) = cheapest_place(accounts, next) else return nearest_miss(accounts, next)
-  accounts[at].add(next, role, rest)
+  row = ahead.log[at]
+  (payer, role) = cheapest_place(accounts, row) else return nearest_miss(accounts, row)
+  rest = if row.is_interrupted { ahead.next_under(at, accounts[payer].license) } else { none }
+  accounts[payer].add(row, role, rest)
   none
 }
 

@@ -367,3 +367,24 @@ test "a schedule may name licenses, but that frees no run which the log has spen
     expect run_command("check c.json log.csv plan.csv") == CommandResult { exit_code: 1, stdout }
   })
 }
+
+test "a row that names another license isn't the rest of a cut-off part" with scenarios {
+  a = `"episodes": [1], "channels": ["TV1", "TV2"], "runs": 2, "simulcast": "one_run"`
+  b = `"episodes": [1], "channels": ["TV1"], "runs": 1`
+  rows = """
+    Jäätie,1,TV1,2027-01-04 21:00,2027-01-04 21:20,yes,
+    Jäätie,1,TV1,2027-01-04 21:45,2027-01-04 22:15,,B
+    Jäätie,1,TV2,2027-01-04 21:45,2027-01-04 22:15,,
+    """
+  stdout = """
+    row        start             channel  series  episode  counted as
+    log.csv:2  2027-01-04 21:00  TV1      Jäätie  1        A run 1: new run
+    log.csv:3  2027-01-04 21:45  TV1      Jäätie  1        B run 1: new run
+    log.csv:4  2027-01-04 21:45  TV2      Jäätie  1        A run 2: new run
+
+    """
+  with_tool(() => {
+    write_overlapping(a, b, rows)
+    expect run_command("log c.json log.csv") == CommandResult { stdout }
+  })
+}

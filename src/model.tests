@@ -60,7 +60,7 @@ fn is_in_dates(deal: Deal, row: Row) -> Bool { deal.start <= row.start and row.e
 fn rest_of(deal: Deal, rows: [Row], cut: Row) -> Row? {
   if not cut.is_cut { return none }
   later = rows.filter(row => is_same_slot(row, cut) and row.start >= cut.end)
-  rest = try later.min_by(row => row.start)
+  rest = try later.filter(row => row.named is none or row.named == deal.id).min_by(row => row.start)
   if rest.start <= cut.end + (deal.break_limit else 180) and is_in_dates(deal, rest) {
     rest
   } else {

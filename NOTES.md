@@ -1,7 +1,11 @@
 # Notes
 
 ## Open questions
-None.
+SPEC.md is silent on this. It has the answer that the program gives today.
+- **Whose rest is a row that names nothing, if two licenses each have a cut-off part on its channel?**
+  It resumes one of them, chosen like any other license, and the other part waits for a later row. A
+  channel that goes out along with it is taken to be along with the rest of both, since it may be
+  counted before the choice is made. Naming the row's license leaves no doubt.
 
 ## Rules that must always hold
 1. Every transmission belongs to exactly one run, or is reported as unlicensed.

@@ -188,3 +188,11 @@ pub fn Account.add(edit self, take next: Transmission, role: Role, rest: Period?
     none => @runs.push(Run(next, rest))
   }
 }
+
+// `passed` has resumed another license's part. If one here was waiting for it too, that now waits
+// for `rest`, the row after it from `Lookahead.next_under`.
+pub fn Account.wait_past(edit self, passed: Transmission, rest: Period) {
+  proved require is_covered(passed, @license, @episode, @terms)
+
+  for edit run in @runs { run.wait_past(passed, rest, @terms) }
+}

@@ -142,6 +142,17 @@ pub fn Airing.add(
   @transmissions.push(next)
 }
 
+// `passed` could have resumed a part, but went to another license, so the part now waits for
+// `rest`.
+pub fn Airing.wait_past(edit self, passed: Transmission, rest: Period, terms: Terms) {
+  waiting = @breaks.filter(
+    each => each.rest == passed.on_air
+      and each.cut.channel.is_same(passed.channel)
+      and resumes(each.cut, each.rest, terms)
+  )
+  @breaks.append(waiting.map(each => Break { cut: each.cut, rest }))
+}
+
 // `next` may start a little before the rest does, but only after the part that was cut off started.
 pub fn Airing.starts_with_rest(self, next: Transmission, terms: Terms) -> Bool {
   claim result == @is_with_rest(next, terms)

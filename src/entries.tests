@@ -103,3 +103,15 @@ test "a later row may still be the rest, and a channel may go out along with tha
   expect with_two(:per_channel, log)[2..]
     == [:in_run(name("A"), 2, :new_run), :in_run(name("A"), 1, :resumed)]
 }
+
+test "a row resumes only one of two cut-off parts, and the other waits for the next" {
+  parts = [cut_off("TV1", 0h), under("B", cut_off("TV1", 30m)), sent("TV1", 1h), sent("TV1", 3h)]
+  log = parts[..] + [sent("TV2", 3h)]
+  expect with_two(:one_run, log)[2..] == [
+    :in_run(name("A"), 1, :resumed),
+    :in_run(name("B"), 1, :resumed),
+    :in_run(name("B"), 1, :simulcast),
+  ]
+  expect with_two(:per_channel, parts[..] + [under("B", sent("TV2", 3h))])[4]
+    == :in_run(name("B"), 2, :new_run)
+}

@@ -447,7 +447,23 @@ fn charge(edit accounts: List<Account>, ahead: Lookahead, at: Int) -> Reason? {
   (payer, role) = cheapest_place(accounts, row) else return nearest_miss(accounts, row)
   rest = if row.is_interrupted { ahead.next_under(at, accounts[payer].license) } else { none }
   accounts[payer].add(row, role, rest)
+  if role is :resumed { keep_waiting(edit accounts, payer, ahead, at) }
   none
+}
+
+// A row that names no license may be the rest of a part under each of several, but resumes only the
+// payer's. A later row may resume the others, and a channel may go out along with that too.
+fn keep_waiting(edit accounts: List<Account>, payer: Int, ahead: Lookahead, at: Int) {
+  proved require 0 <= at < ahead.log.size
+
+  passed = ahead.log[at]
+  for i, edit account in accounts {
+    if i != payer
+        and account.accepts(passed, :resumed)
+        and ahead.next_under(at, account.license) is some(rest) {
+      account.wait_past(passed, rest)
+    }
+  }
 }
 
 fn cheapest_place(accounts: [Account], next: Transmission) -> (Int, Role)? {

@@ -56,16 +56,20 @@ fn has_episode(deal: Deal, row: Row) -> Bool {
 
 fn is_in_dates(deal: Deal, row: Row) -> Bool { deal.start <= row.start and row.end <= deal.end }
 
-// Returns the row of the log that picks up a counted one, whether or not that's been counted yet.
-fn rest_of(deal: Deal, rows: [Row], cut: Row) -> Row? {
-  if not cut.is_cut { return none }
+// Returns the rows of the log that could pick up a counted one, whether or not they've been counted
+// yet. That's the next on its channel that doesn't name another deal, and the one after that as
+// well if it has gone to another deal.
+fn rests_of(deal: Deal, rows: [Row], history: [Counted], cut: Row) -> List<Row> {
+  if not cut.is_cut { return [] }
   later = rows.filter(row => is_same_slot(row, cut) and row.start >= cut.end)
-  rest = try later.filter(row => row.named is none or row.named == deal.id).min_by(row => row.start)
-  if rest.start <= cut.end + (deal.break_limit else 180) and is_in_dates(deal, rest) {
-    rest
-  } else {
-    none
+  var rests = List<Row>()
+  for rest in in_order(later.filter(row => row.named is none or row.named == deal.id)) {
+    if rest.start > cut.end + (deal.break_limit else 180) or not is_in_dates(deal, rest) { break }
+    rests.push(rest)
+    if not history.any(past => past.row == rest and past.deal != deal.id) { break }
   }
+
+  rests
 }
 
 fn is_same_slot(a: Row, b: Row) -> Bool {
@@ -77,11 +81,17 @@ fn is_along_with(deal: Deal, airing: [Counted], part: Row, row: Row) -> Bool {
   (row.start - part.start).abs() <= (deal.simulcast_limit else 5) and part.start < row.end and is_on
 }
 
-fn is_along_with_rest(deal: Deal, rows: [Row], airing: [Counted], row: Row) -> Bool {
+fn is_along_with_rest(
+  deal: Deal,
+  rows: [Row],
+  history: [Counted],
+  airing: [Counted],
+  row: Row,
+) -> Bool {
   airing.any(
     past => past.row.start < row.start
-      and rest_of(deal, rows, past.row) is some(rest)
-      and is_along_with(deal, airing, rest, row)
+      and rests_of(deal, rows, history, past.row)
+        .any(rest => is_along_with(deal, airing, rest, row))
   )
 }
 
@@ -101,7 +111,7 @@ fn offers(deal: Deal, rows: [Row], history: [Counted], row: Row) -> List<Counted
     }
 
     if past.row != past.lead { continue }
-    is_with_rest = is_along_with_rest(deal, rows, airing, row)
+    is_with_rest = is_along_with_rest(deal, rows, history, airing, row)
     is_together = is_with_rest or is_along_with(deal, airing, past.lead, row)
     if deal.is_one_run and is_together and on_channel.is_empty() {
       found.push(Counted { ..past, row, role: :simulcast })

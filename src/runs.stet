@@ -110,6 +110,10 @@ pub fn Run.add(edit self, take next: Transmission, role: Role, terms: Terms, res
   }
 }
 
+pub fn Run.wait_past(edit self, passed: Transmission, rest: Period, terms: Terms) {
+  for edit airing in @airings { airing.wait_past(passed, rest, terms) }
+}
+
 // A simultaneous channel that the contract counts by itself mustn't pass as a free repeat, whether
 // it goes out with the opening or with the rest of it.
 fn Run.has_free_repeat_for(self, next: Transmission, terms: Terms) -> Bool {

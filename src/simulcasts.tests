@@ -2,9 +2,10 @@
 // Unlike the model, this knows nothing of how the library decides what's simultaneous.
 import random { Rng }
 import ./accounts { Account }
+import ./entries { Standing }
 import ./ledgers
 import ./licenses { FreeRepeats, Simulcast, Terms }
-import ./samples { license, name, plain_terms, sent }
+import ./samples { cut_off, license, name, plain_terms, sent, under }
 import ./transmissions { Transmission }
 
 const channels: List<Text> = ["Fem", "Teema", "TV1", "TV2"]
@@ -76,4 +77,32 @@ test "where each channel counts, one that goes out with any part costs a run" (s
   var rng = random.new(seed)
   log = draw_split(edit rng, rng.sample(channels, 2))
   expect account_of(log, :per_channel).runs.map(run => run.airings.size) == [1, 1]
+}
+
+// The desk has named one of three licenses on some parts of a program, so several may be waiting
+// for the same rest.
+fn draw_named_parts(edit rng: Rng, channel: Str) -> List<Transmission> {
+  List.filled_by(7, at => {
+    part = Transmission { ..cut_off(channel, at * 20m, 15m), is_interrupted: rng.chance(0.6) }
+    if rng.chance(0.5) { under("{rng.below(3)}", part) } else { part }
+  })
+}
+
+fn standing_of(wanted: Transmission, log: [Transmission]) -> Standing {
+  terms = Terms { ..plain_terms(), channels: channels.map(name), runs: 9, simulcast: :one_run }
+  ledger = ledgers.fold(List.filled_by(3, id => license("{id}", terms)), log)
+  entries.list(ledger).first_where(entry => entry.transmission == wanted)?.standing
+    else panic("it's in the log")
+}
+
+test "a channel joins a resumed part, whichever licenses the other parts name" (seed: Int) {
+  var rng = random.new(seed)
+  names = rng.sample(channels, 2)
+  log = draw_named_parts(edit rng, names[0])
+  for part in log {
+    :in_run(payer, run, :resumed) = standing_of(part, log) else continue
+    start = part.on_air.start - samples.at(0h) + rng.between(-5, 5) * 1m
+    along = under(payer.text, sent(names[1], start, 15m))
+    expect standing_of(along, log + [along]) == :in_run(payer, run, :simulcast)
+  }
 }

@@ -106,9 +106,9 @@ pub fn Airing.accepts(self, next: Transmission, role: Role, terms: Terms) -> Boo
     result
   }
 
-  previous = @transmissions.last_where(sent => sent.channel.is_same(next.channel))
+  previous = @transmissions.find_last_where(sent => sent.channel.is_same(next.channel))
   match role {
-    :resumed => previous is some(part) and resumes(part, next.on_air, terms)
+    :resumed => previous is some(at) and resumes(@transmissions[at], next.on_air, terms)
     :simulcast => previous is none
       and terms.simulcast is :one_run
       and (@starts_with_first(next, terms) or @starts_with_rest(next, terms))

@@ -255,7 +255,9 @@ pub fn Ledger.all_accounts(self) -> List<Account> {
     result.has(account) == any _, held in @accounts { held.has(account) }
   }
 
-  @accounts.values().flat_map(held => held)
+  var all = List<Account>()
+  for held in take @accounts.values() { all.append(held) }
+  all
 }
 
 fn open_accounts(licenses: [License]) -> Map<EpisodeKey, List<Account>> {

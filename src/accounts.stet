@@ -1,6 +1,6 @@
 // What one license has spent on one episode.
 import time { Date }
-import ./breaks { Break, is_next_under }
+import ./breaks { Break, is_in_time, is_next_under, may_follow }
 import ./calendar { Period }
 import ./licenses { Terms }
 import ./names { Episode, Name }
@@ -20,6 +20,12 @@ pub type Account {
   }
   claim every sent: Transmission {
     if @runs.sum(run => run.copies_of(sent)) > 0 { is_covered(sent, @license, @episode, @terms) }
+  }
+  // It never pays for a transmission that names another license.
+  claim every sent: Transmission {
+    if @runs.sum(run => run.copies_of(sent)) > 0 and sent.license is some(named) {
+      named.key == @license.key
+    }
   }
 
 // Why a transmission is unlicensed, from the farthest miss to the nearest.
@@ -44,28 +50,58 @@ pub spec fn Account.copies_of(self, wanted: Transmission) -> Int {
   @runs.sum(run => run.copies_of(wanted))
 }
 
-pub spec fn Account.pays_for_no_other(self) -> Bool {
-  every sent: Transmission {
-    if @copies_of(sent) > 0 and sent.license is some(named) { named.key == @license.key }
-  }
-}
-
 pub spec fn Account.has_break(self, wanted: Break) -> Bool {
   any run in @runs { run.has_break(wanted) }
 }
 
-// Each of its cut-off parts has the rest that the log gives it under this license, and no other.
+// A rest is a later row that this license may have. It's the first, unless each one before it came
+// in time to resume the part, and still isn't in this account.
+pub spec fn Account.is_rest(self, each: Break, log: [Transmission]) -> Bool {
+  each.cut.is_interrupted
+    and (any later in log {
+      may_follow(each.cut, later, @license) and later.on_air == each.rest
+    })
+    and every passed in log {
+      if each.skips(passed, @license) {
+        is_in_time(each.cut, passed, @terms) and @copies_of(passed) == 0
+      }
+    }
+}
+
+// Each of its cut-off parts has the first rest that the log gives it, and no break is made up.
 pub spec fn Account.has_breaks_of(self, log: [Transmission]) -> Bool {
   every each: Break {
-    @has_break(each)
-      == (@copies_of(each.cut) > 0
+    if @has_break(each) {
+      @copies_of(each.cut) > 0 and @is_rest(each, log)
+    } else {
+      not (@copies_of(each.cut) > 0
         and each.cut.is_interrupted
         and is_next_under(each.cut, each.rest, @license, log))
+    }
+  }
+}
+
+// Its breaks are the log's, and it has neither taken nor skipped a row from `at` on.
+pub spec fn Account.is_up_to(self, log: [Transmission], at: Int) -> Bool {
+  opaque
+  @has_breaks_of(log) and every i, later in log {
+    if i >= at {
+      @copies_of(later) == 0
+        and every each: Break { not (@has_break(each) and each.skips(later, @license)) }
+    }
   }
 }
 
 pub spec fn Account.has_same_grant(self, other: Account) -> Bool {
   @license == other.license and @episode == other.episode and @terms == other.terms
+}
+
+pub spec fn Account.has_same_spending(self, other: Account) -> Bool {
+  @has_same_grant(other)
+    and @runs.size == other.runs.size
+    and @airing_count() == other.airing_count()
+    and (every sent: Transmission { @copies_of(sent) == other.copies_of(sent) })
+    and every sent: Transmission { @has_spent_on(sent) == other.has_spent_on(sent) }
 }
 
 // The runs and their free repeats, together.
@@ -192,7 +228,16 @@ pub fn Account.add(edit self, take next: Transmission, role: Role, rest: Period?
 // `passed` has resumed another license's part. If one here was waiting for it too, that now waits
 // for `rest`, the row after it from `Lookahead.next_under`.
 pub fn Account.wait_past(edit self, passed: Transmission, rest: Period) {
-  proved require is_covered(passed, @license, @episode, @terms)
+  proved require is_covered(passed, @license, @episode, @terms) and passed.on_air.start < rest.start
+  claim @has_same_spending(old self)
+  claim @gains_no_room(old self, passed.on_air.start)
+  claim every each: Break {
+    @has_break(each)
+      == ((old self).has_break(each)
+        or (each.rest == rest
+          and is_in_time(each.cut, passed, @terms)
+          and (old self).has_break(Break { cut: each.cut, rest: passed.on_air })))
+  }
 
   for edit run in @runs { run.wait_past(passed, rest, @terms) }
 }

@@ -1,6 +1,6 @@
 // Joins the transmissions that a contract counts as one: the parts of an interrupted program, and
 // the channels of a simulcast.
-import ./breaks { Break }
+import ./breaks { Break, is_in_time }
 import ./calendar { Period }
 import ./licenses { Terms }
 import ./transmissions { Role, Transmission }
@@ -145,6 +145,25 @@ pub fn Airing.add(
 // `passed` could have resumed a part, but went to another license, so the part now waits for
 // `rest`.
 pub fn Airing.wait_past(edit self, passed: Transmission, rest: Period, terms: Terms) {
+  proved require passed.on_air.start < rest.start and passed.on_air.end <= terms.period.end
+  claim @transmissions == old @transmissions
+  claim every each: Break {
+    @breaks.has(each)
+      == ((old @breaks).has(each)
+        or (each.rest == rest
+          and is_in_time(each.cut, passed, terms)
+          and (old @breaks).has(Break { cut: each.cut, rest: passed.on_air })))
+  }
+
+  claim if (old self).follows(terms) { @follows(terms) }
+
+  // A channel that has started by now, and is along with `rest`, is along with `passed` too.
+  claim every earlier: Transmission {
+    if earlier.on_air.start <= passed.on_air.start {
+      @is_with_rest(earlier, terms) == (old self).is_with_rest(earlier, terms)
+    }
+  }
+
   waiting = @breaks.filter(
     each => each.rest == passed.on_air
       and each.cut.channel.is_same(passed.channel)

@@ -1,6 +1,7 @@
 // Finds when each interrupted program is next on its channel. That has to be known ahead, since
 // another channel may start along with the rest of the program, and a moment sooner.
 import ./calendar { Period }
+import ./licenses { Terms }
 import ./names { EpisodeKey, Name }
 import ./transmissions { Transmission }
 
@@ -28,6 +29,10 @@ pub spec fn may_follow(cut: Transmission, later: Transmission, license: Name) ->
   comes_after(cut, later) and not later.names_other_than(license)
 }
 
+pub spec fn Break.skips(self, passed: Transmission, license: Name) -> Bool {
+  may_follow(@cut, passed, license) and passed.on_air.start < @rest.start
+}
+
 // `next` is the first time after `sent` that the log has it on its channel, leaving out the rows
 // that name another license.
 pub spec fn is_next_under(
@@ -40,6 +45,13 @@ pub spec fn is_next_under(
     and every later in log {
       not may_follow(sent, later, license) or next.start <= later.on_air.start
     }
+}
+
+// The part is on the same channel as `passed`, which comes in time to resume it.
+pub spec fn is_in_time(cut: Transmission, passed: Transmission, terms: Terms) -> Bool {
+  cut.is_interrupted
+    and cut.channel.key == passed.channel.key
+    and 0s <= passed.on_air.start - cut.on_air.end <= terms.resume_within
 }
 
 pub spec fn are_in_order(log: [Transmission]) -> Bool {

@@ -2,8 +2,8 @@
 part proofs/ledgers
 
 import ./accounts { Account, Reason }
-import ./breaks { Lookahead, slot_of }
-import ./calendar
+import ./breaks { Break, Lookahead, are_in_order, is_in_time, is_next_under, slot_of }
+import ./calendar { Period }
 import ./licenses { License }
 import ./names { Episode, EpisodeKey, Name }
 import ./transmissions { Role, Transmission }
@@ -164,6 +164,12 @@ pub spec fn Ledger.has_breaks_of(self, log: [Transmission]) -> Bool {
   }
 }
 
+pub spec fn Ledger.is_up_to(self, log: [Transmission], at: Int) -> Bool {
+  every _, held in @accounts {
+    every account in held { account.is_up_to(log, at) }
+  }
+}
+
 // The transmissions may come in any order.
 pub fn fold(licenses: [License], transmissions: [Transmission]) -> Ledger {
   // It refuses every double entry, and nothing else.
@@ -180,13 +186,6 @@ pub fn fold(licenses: [License], transmissions: [Transmission]) -> Ledger {
 
   claim if succeeds { are_granted(result.accounts, licenses) }
   claim if succeeds { are_complete(result.accounts, licenses) }
-
-  // A transmission that names a license is in no run of another.
-  claim if succeeds {
-    every _, held in result.accounts {
-      every account in held { account.pays_for_no_other() }
-    }
-  }
 
   // No episode uses more runs than its license bought.
   claim if succeeds {
@@ -232,7 +231,7 @@ pub fn fold(licenses: [License], transmissions: [Transmission]) -> Ledger {
       }
     }
 
-    invariant ledger.has_breaks_of(ordered)
+    invariant ledger.is_up_to(ordered, at)
 
     // This is where the order of time matters.
     prove every sent in ordered[..at] { sent.on_air.start <= next.on_air.start }
@@ -243,6 +242,12 @@ pub fn fold(licenses: [License], transmissions: [Transmission]) -> Ledger {
     every episode in license.episodes { ledger.runs_used(license, episode) <= license.terms.runs }
   } by {
     keeps_to_runs_bought(ledger, license, episode)
+  }
+
+  prove every account: Account {
+    if account.is_up_to(ordered, ordered.size) { account.has_breaks_of(transmissions) }
+  } by {
+    ignores_order(account, ordered, transmissions)
   }
 
   ledger
@@ -359,7 +364,7 @@ fn Ledger.record(edit self, ahead: Lookahead, at: Int) {
     if are_complete(old @accounts, licenses) { are_complete(@accounts, licenses) }
   }
 
-  claim if (old self).has_breaks_of(ahead.log) { @has_breaks_of(ahead.log) }
+  claim if (old self).is_up_to(ahead.log, at) { @is_up_to(ahead.log, at + 1) }
 
   // It's unlicensed just when no account in the whole ledger has room for it.
   claim if (old self).has_room_for(next) {
@@ -388,6 +393,12 @@ fn Ledger.record(edit self, ahead: Lookahead, at: Int) {
     if earlier.on_air.start <= next.on_air.start and @has_earlier_run_for(earlier) {
       (old self).has_earlier_run_for(earlier)
     }
+  }
+
+  prove every account: Account {
+    if account.is_up_to(ahead.log, at) { account.is_up_to(ahead.log, at + 1) }
+  } by {
+    stays_up_to(account, ahead.log, at)
   }
 
   transmission = ahead.log[at]
@@ -442,13 +453,21 @@ fn charge(edit accounts: List<Account>, ahead: Lookahead, at: Int) -> Reason? {
   }
 
   claim every i in 0..accounts.size {
-    if (old accounts)[i].has_breaks_of(ahead.log) { accounts[i].has_breaks_of(ahead.log) }
+    if (old accounts)[i].is_up_to(ahead.log, at) { accounts[i].is_up_to(ahead.log, at + 1) }
+  }
+
+  prove every account in accounts {
+    if account.is_up_to(ahead.log, at) { account.is_up_to(ahead.log, at + 1) }
+  } by {
+    stays_up_to(account, ahead.log, at)
   }
 
   row = ahead.log[at]
   (payer, role) = cheapest_place(accounts, row) else return nearest_miss(accounts, row)
   rest = if row.is_interrupted { ahead.next_under(at, accounts[payer].license) } else { none }
+  spec before = accounts[payer]
   accounts[payer].add(row, role, rest)
+  proof is_up_to_after_adding(before, accounts[payer], ahead.log, at, rest)
   if role is :resumed { keep_waiting(edit accounts, payer, ahead, at) }
   none
 }
@@ -457,13 +476,36 @@ fn charge(edit accounts: List<Account>, ahead: Lookahead, at: Int) -> Reason? {
 // payer's. A later row may resume the others, and a channel may go out along with that too.
 fn keep_waiting(edit accounts: List<Account>, payer: Int, ahead: Lookahead, at: Int) {
   proved require 0 <= at < ahead.log.size
+  claim accounts.size == old accounts.size
+  claim every wanted: Transmission {
+    copies_in(accounts, wanted) == copies_in(old accounts, wanted)
+  }
+
+  claim accounts.sum(account => account.airing_count())
+    == (old accounts).sum(account => account.airing_count())
+  claim every i, account in accounts {
+    account.has_same_spending((old accounts)[i])
+      and account.gains_no_room((old accounts)[i], ahead.log[at].on_air.start)
+  }
+
+  claim every i, account in accounts {
+    spec before = (old accounts)[i]
+    if i == payer {
+      identical(account, before)
+    } else if before.is_up_to(ahead.log, at) {
+      account.is_up_to(ahead.log, at + 1)
+    }
+  }
 
   passed = ahead.log[at]
   for i, edit account in accounts {
+    spec before = account
+    proof stays_up_to(account, ahead.log, at)
     if i != payer
         and account.accepts(passed, :resumed)
         and ahead.next_under(at, account.license) is some(rest) {
       account.wait_past(passed, rest)
+      proof is_up_to_after_waiting(before, account, ahead.log, at, rest)
     }
   }
 }

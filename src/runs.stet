@@ -1,6 +1,6 @@
 // A run is one airing that the license pays for, and the free repeats that follow it.
 import ./airings { Airing }
-import ./breaks { Break }
+import ./breaks { Break, is_in_time }
 import ./calendar { Period }
 import ./licenses { Terms }
 import ./transmissions { Role, Transmission }
@@ -111,6 +111,25 @@ pub fn Run.add(edit self, take next: Transmission, role: Role, terms: Terms, res
 }
 
 pub fn Run.wait_past(edit self, passed: Transmission, rest: Period, terms: Terms) {
+  proved require passed.on_air.start < rest.start and passed.on_air.end <= terms.period.end
+  claim every wanted: Transmission { @copies_of(wanted) == (old self).copies_of(wanted) }
+  claim every each: Break {
+    @has_break(each)
+      == ((old self).has_break(each)
+        or (each.rest == rest
+          and is_in_time(each.cut, passed, terms)
+          and (old self).has_break(Break { cut: each.cut, rest: passed.on_air })))
+  }
+
+  claim if (old self).follows(terms) { @follows(terms) }
+  claim @airings[0].transmissions[0] == (old @airings)[0].transmissions[0]
+  claim @airings.size == old @airings.size
+  claim every earlier: Transmission {
+    if earlier.on_air.start <= passed.on_air.start and @is_free_for(earlier, terms) {
+      (old self).is_free_for(earlier, terms)
+    }
+  }
+
   for edit airing in @airings { airing.wait_past(passed, rest, terms) }
 }
 

@@ -17,3 +17,58 @@ proof fn only_term<T: Exact>(items: [T], at: Int, term: fn(T) -> Int) {
   require 0 <= at < items.size, every i in 0..items.size { i == at or term(items[i]) == 0 }
   claim items.sum(term) == term(items[at])
 }
+
+proof fn stays_up_to(account: Account, log: [Transmission], at: Int) {
+  claim if account.is_up_to(log, at) { account.is_up_to(log, at + 1) }
+}
+
+// `after` is the account as `Account.add` leaves it.
+proof fn is_up_to_after_adding(
+  before: Account,
+  after: Account,
+  log: [Transmission],
+  at: Int,
+  rest: Period?,
+) {
+  require 0 <= at < log.size, are_in_order(log), after.has_same_grant(before)
+  require every next: Period {
+    (rest == next) == (log[at].is_interrupted and is_next_under(log[at], next, before.license, log))
+  }
+
+  require every sent: Transmission {
+    after.copies_of(sent) == before.copies_of(sent) + if sent == log[at] { 1 } else { 0 }
+  }
+
+  require every each: Break {
+    after.has_break(each) == (before.has_break(each) or (each.cut == log[at] and rest == each.rest))
+  }
+
+  claim if before.is_up_to(log, at) { after.is_up_to(log, at + 1) }
+}
+
+// `after` is the account as `Account.wait_past` leaves it.
+proof fn is_up_to_after_waiting(
+  before: Account,
+  after: Account,
+  log: [Transmission],
+  at: Int,
+  rest: Period,
+) {
+  require 0 <= at < log.size, are_in_order(log), after.has_same_spending(before)
+  require accounts.is_covered(log[at], before.license, before.episode, before.terms)
+  require is_next_under(log[at], rest, before.license, log)
+  require every each: Break {
+    after.has_break(each)
+      == (before.has_break(each)
+        or (each.rest == rest
+          and is_in_time(each.cut, log[at], before.terms)
+          and before.has_break(Break { cut: each.cut, rest: log[at].on_air })))
+  }
+
+  claim if before.is_up_to(log, at) { after.is_up_to(log, at + 1) }
+}
+
+proof fn ignores_order(account: Account, ordered: [Transmission], log: [Transmission]) {
+  require every sent: Transmission { ordered.has(sent) == log.has(sent) }
+  claim if account.is_up_to(ordered, ordered.size) { account.has_breaks_of(log) }
+}

@@ -64,3 +64,28 @@ code=0
 [ "$code" = 1 ] || { echo "expected check to exit with 1, but got $code"; exit 1; }
 expect_count 1 '^20,000 breaches'
 expect_count 20000 '2029-05-01.*no runs left'
+
+# Each series gets a second license that ends first, and every row names the original one.
+awk '/"id": "L/ { sooner = $0; sub(/"L/, "\"M", sooner); sub(/2030-12-31/, "2029-12-31", sooner)
+  print sooner } 1' contracts.json > both.json
+for file in log schedule; do
+  awk -F, 'NR == 1 { print $0 ",license"; next }
+    { print $0 "," ($1 == "Short" ? "K" : "L" substr($1, 2)) }' $file.csv > named_$file.csv
+done
+
+"$PROGRAM" left both.json named_log.csv --today 2027-01-01 > out
+expect_count 20000 ' L[0-9]+ .* 4 +3 +1 +0$'
+expect_count 20000 ' M[0-9]+ .* 4 +0 +4 +0$'
+
+"$PROGRAM" log both.json named_log.csv > out
+expect_count 60000 'L[0-9]+ run [123]: simulcast'
+expect_count 40000 'L[0-9]+ run [23]: resumed'
+
+"$PROGRAM" streaming both.json named_log.csv > out
+expect_count 60000 '^S[0-9]+ +[0-9]+ +L'
+expect_count 0 ' M[0-9]'
+
+code=0
+"$PROGRAM" check both.json named_log.csv named_schedule.csv > out || code=$?
+[ "$code" = 1 ] || { echo "expected check to exit with 1, but got $code"; exit 1; }
+expect_count 20000 '2029-05-01.*no runs left'

@@ -46,14 +46,55 @@ Both kinds are UTF-8. Names match whatever their case, but episode `01` isn't ep
 `series`, `episode`, `channel`, `start`, `end` and `interrupted`, which a schedule may leave out. It's
 `yes` for a part that was cut off, and otherwise `no` or empty. A time such as `2027-01-04 21:00` is
 Finnish, unless it has an offset such as `+02:00`, which it needs in the hour that comes twice in October.
+Either may also have a column `license`, which holds a license's id or nothing.
 
 A likely double entry is refused: a license that has an episode twice, or a channel that has the same
 episode twice at once. So a schedule mustn't repeat rows of the log.
 
+## Which license pays
+A row that names no license goes to one that makes it free, or else spends a run of the one that ends
+first. **The program doesn't search for the best choice.** So where licenses overlap, `no runs left`
+may be cured by naming a license on an earlier row.
+
+Say that A has one run on TV1 or TV2, and B, which ends later, has one on TV1. With no names, a showing
+on TV1 in January spends A's run. One on TV2 in March is then unlicensed, though B keeps a run. Name B
+in January:
+
+    series,episode,channel,start,end,interrupted,license
+    Jäätie,1,TV1,2027-01-04 21:00,2027-01-04 21:50,,B
+    Jäätie,1,TV2,2027-03-01 21:00,2027-03-01 21:50,,
+
+Now both are covered:
+
+    row        start             channel  series  episode  counted as
+    log.csv:2  2027-01-04 21:00  TV1      Jäätie  1        B run 1: new run
+    log.csv:3  2027-03-01 21:00  TV2      Jäätie  1        A run 1: new run
+
+Naming A in March wouldn't help, since no run is held back for a later row. A simulcast that spends
+runs of two licenses is cured in the same way, by naming the one that covers both channels.
+
+A row that names a license is counted as if that were the only one with its episode. It's free there,
+spends a run there or is unlicensed, even if another license has room, and its streaming window is that
+license's. If no license with that id has the episode, the row is unlicensed, with the reason
+`no license of that name has this episode`. A row that names nothing can still resume, join or repeat
+a named row's airing for free. A row that names another license than the one that has a cut-off part
+isn't that part's rest, though a later row may be.
+
+## Limits that can cost a run or hide one
+- **Lengths aren't known.** Set `interrupted` to `yes` only where what follows is the rest of the
+  program. If it starts again from the top, leave the mark off, and the new showing is counted by
+  itself. With the mark, it would pass as the rest, for free.
+- **A program that news moves to another channel isn't joined.** The second channel is counted as a
+  showing of its own.
+- **A delayed channel costs a run** if it starts after the simulcast limit, while the first is still on.
+- **A transmission across a renewal's midnight is unlicensed,** since all of it has to be within one
+  license's dates.
+
 ## The library
 The modules in src/, apart from main.stet, use no files and no clock. Start from `ledgers.fold`, and
 pass its result to `entries.list` or its accounts to `streaming.periods`. `schedules.check` tests a
-schedule. Licenses and transmissions are plain records, which you can build or read from text:
+schedule. Licenses and transmissions are plain records, which you can build or read from text.
+A transmission names its license in the field `license`, which is none by default.
 
 ```stet
 import ./contract_files
@@ -69,7 +110,7 @@ fn print_runs_left(contracts_json: Str, log_csv: Str) {
 }
 ```
 
-A log of 224,000 rows for 20,000 episodes takes one or two seconds and up to 400 MB. The time for one
+A log of 224,000 rows for 20,000 episodes takes one or two seconds and up to 460 MB. The time for one
 episode grows with the square of its runs: 5,000 take half a second, and 30,000 take 20 seconds.
 
 ## What's proved
@@ -82,12 +123,17 @@ panics or runs out of memory.
 - A license has exactly one account for each of its episodes, with its terms, and there are no other
   accounts. No episode uses more runs than its license bought, and everything in those runs is that
   episode, within the dates and on a licensed channel.
+- A transmission that names a license is in no run of another, so it uses no other's repeat and opens
+  no other's streaming. Below, only that license covers it, has room for it or has it for free.
 - A run has no more free repeats than the contract gives, and each starts within the window of the
   airing that opened the run, so a repeat never opens a window of its own.
 - Transmissions are joined into one airing only if they resume an interrupted part in time, or are
   simultaneous under `one_run`. One that can be joined is, and uses neither a run nor a repeat.
   Under `one_run`, so is a new channel that goes out along with the rest of an interrupted program.
   Only airings that were counted before it, under a license that covers it, can be joined.
+- The rest of a cut-off part is the next row on its channel that names no other license. A later row
+  is taken for its rest too only if those before it came in time, but aren't under that license. That
+  the later row is always found is only tested.
 - Under `per_channel`, an airing never has two channels. Another channel that starts before a run's
   first transmission has ended is never in that run, even as a free repeat. One that goes out along with
   the rest of that transmission isn't counted as the run's free repeat either.
@@ -95,7 +141,7 @@ panics or runs out of memory.
   a run left for it. It's unlicensed exactly if no license has either.
 - In the finished ledger, no license has room for anything that's unlicensed, and no run was spent on
   a transmission for which a run that began earlier still has a free place. That doesn't make the
-  count the smallest possible, since the choice among licenses doesn't look ahead (see NOTES.md).
+  count the smallest possible, since the choice among licenses doesn't look ahead.
 - Streaming is open exactly during the windows of the airings that the contract names, up to the
   license's end and never past it. It's never open before the episode has aired under that license.
   The moment at which a window's days run out is only tested.
@@ -106,14 +152,17 @@ The proofs start after the files are read, and stop before the reports are print
 license's start and end as given, and call two names the same if their keys are.
 
 ## What's only tested
-Against a slow model, on generated contracts, logs and schedules, both as records and as files, and
-with many around a clock change: which license and run is chosen, the role and run number that each
-entry shows, the reasons given, reading each clause, the moments at which a license and a streaming
-window end, lapsing runs, and that a schedule which passed is still licensed when its rows are in the
-log. The model has its own Finnish clock, which the calendar is compared with for every hour of 2027.
+Against a slow model, on generated contracts, logs and schedules, both as records and as files, with
+and without named licenses, and with many around a clock change: which license and run is chosen, the
+role and run number that each entry shows, the reasons given, reading each clause, the moments at
+which a license and a streaming window end, lapsing runs, and that a schedule which passed is still
+licensed when its rows are in the log. The model has its own Finnish clock, which the calendar is
+compared with for every hour of 2027.
 
 Against logs that are built to be one showing on several channels: that they cost what the contract
-says, however the program is split and the channels are named.
+says, however the program is split and the channels are named, and that a channel joins a resumed part
+whichever licenses the other parts name. Against logs whose showings were booked under overlapping
+licenses: that each is paid for and streamed under the one that it names.
 
 By examples: other years, refusing bad files, matching names, what a refusal says, the printed
 reports, the exit codes and the default for `--today`.

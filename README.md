@@ -70,7 +70,7 @@ Now both are covered:
     log.csv:2  2027-01-04 21:00  TV1      Jäätie  1        B run 1: new run
     log.csv:3  2027-03-01 21:00  TV2      Jäätie  1        A run 1: new run
 
-Naming A in March wouldn't help, since no run is held back for a later row. A simulcast that spends
+Only naming A in March wouldn't help, as no run is held back for a later row. A simulcast that spends
 runs of two licenses is cured in the same way, by naming the one that covers both channels.
 
 A row that names a license is counted as if that were the only one with its episode. It's free there,

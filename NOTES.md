@@ -1,11 +1,10 @@
 # Notes
 
 ## Open questions
-SPEC.md is silent on this. It has the answer that the program gives today.
-- **Whose rest is a row that names nothing, if two licenses each have a cut-off part on its channel?**
-  It resumes one of them, chosen like any other license, and the other part waits for a later row. A
-  channel that goes out along with it is taken to be along with the rest of both, since it may be
-  counted before the choice is made. Naming the row's license leaves no doubt.
+The ticket for `online` is silent on this. It has the answer that the program gives today.
+- **Does a streaming window that would outlast the year 9999 ever close, under a license that never
+  ends?** Not for `online`, so a contract can grant streaming for good with a huge number of `days`.
+  `streaming` shows such a period as closing at `9999-12-31 24:00`.
 
 ## Rules that must always hold
 1. Every transmission belongs to exactly one run, or is reported as unlicensed.
@@ -22,6 +21,11 @@ SPEC.md is silent on this. It has the answer that the program gives today.
    the same licenses.
 8. A transmission that names a license is in a run of that license, or is reported as unlicensed. It
    never uses another license's run or repeat, or opens its streaming.
+9. Every moment of a listing's row is either in a streaming period that the row may use, or in exactly
+   one of that row's breaches, and never both. No breach reaches outside its row.
+10. Nothing passes as online before it has aired under a license that the row may use, or once all of
+    those have ended.
+11. A listing gets the same answer with a schedule as it gets once that schedule's rows are in the log.
 
 ## Other rules
 - A row that names a license is counted as if that were the only one with its episode, and the reason
@@ -32,6 +36,9 @@ SPEC.md is silent on this. It has the answer that the program gives today.
 - The log marks the part that was cut off, and its rest is the channel's next transmission of the
   episode that doesn't name another license than the one that has the part. That resumes it if the
   break is short enough. Lengths aren't known, so it does even if it's a whole showing.
+- If two licenses each have a cut-off part on one channel, a row that names nothing resumes one of
+  them, chosen like any other license, and the other part waits for a later row. A channel that goes
+  out along with that row is taken to be along with the rest of both.
 - A program that news moves to another channel isn't joined. The second channel uses a repeat or a
   run, or is unlicensed.
 - A channel that starts along with a resumed part is taken to show the same thing. The exception is a
@@ -65,3 +72,7 @@ SPEC.md is silent on this. It has the answer that the program gives today.
 - `--today` only decides which licenses have ended. Every row of the log counts, whatever its date.
 - A schedule isn't blamed for what was unlicensed before it. If it takes the run of a later
   transmission in the log, that logged row is reported as the breach.
+- With `--schedule`, a logged row whose run the schedule takes opens no streaming window any more.
+- A listing's row that names a license which doesn't have its episode is a breach, and isn't bad input.
+- A run has started at its first moment, so under `"days": 0` the window has closed from then on.
+- Only a row with an empty `closes` can have a breach with `no end`.

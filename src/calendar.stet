@@ -20,6 +20,14 @@ pub fn Period.contains(self, other: Period) -> Bool { @start <= other.start and 
 
 pub fn Period.last_day(self) -> Date { date_of(@end - 1us) }
 
+// The time from `start` up to, but not including, `end`. Without an end, it goes on for good.
+pub data Stretch { start: Moment, end: Moment? }
+  where not (end is some(last) and last <= start), "has to end after it starts"
+
+pub fn Stretch.between(start: Moment, end: Moment?) -> Stretch? {
+  if end is some(last) and last <= start { none } else { Stretch { start, end } }
+}
+
 pub fn date_of(moment: Moment) -> Date { finland.to_local(moment).date }
 
 // Returns these Finnish days, including all of the last one, or none if they're out of order.

@@ -1,6 +1,8 @@
-// Reads transmissions from CSV. Columns are found by name, and others than these are ignored.
+// Reads logs, schedules and listings from CSV. Columns are found by name, and others than these are
+// ignored.
 import csv
-import ./calendar { Period }
+import ./calendar { Period, Stretch }
+import ./listings
 import ./names { Episode, Name }
 import ./transmissions { Transmission }
 
@@ -10,6 +12,8 @@ pub table Kind | columns: [Str] {
   schedule     | ["series", "episode", "channel", "start", "end"]
 }
 
+const listing_columns: [Str] = ["series", "episode", "opens", "closes"]
+
 pub data BadLine { line: Int, problem: Text }
 
 BadLine is Shown {
@@ -18,25 +22,38 @@ BadLine is Shown {
 
 // Each transmission's reference is `source` and its line, as in log.csv:2.
 pub fn parse(text: Str, kind: Kind, source: Str) -> List<Transmission> {
+  read_rows(text, kind.columns, row => read_transmission(row, source))
+}
+
+// Returns the rows in the order of their lines, with references as in `parse`.
+pub fn parse_listing(text: Str, source: Str) -> List<listings.Row> {
+  read_rows(text, listing_columns, row => read_listed(row, source))
+}
+
+fn read_rows<T: Owned>(
+  text: Str,
+  columns: [Str],
+  read_row: fn(csv.Reader) -> T fails BadLine,
+) -> List<T> {
   // A Finnish spreadsheet separates its cells with semicolons.
   var reader = csv.named_reader(text, csv.guess_separator(text))
   reader.rename_columns(heading => heading.trim().lower_ascii())
-  for column in kind.columns {
+  for column in columns {
     if not reader.names.any(heading => heading == column) {
       fail BadLine { line: 1, problem: "there's no column called {column}" }
     }
   }
 
-  var found = List<Transmission>()
+  var found = List<T>()
   while reader.next() {
     // A spreadsheet writes an empty row as just its separators.
-    if not reader.row.all(each => each.is_blank()) { found.push(read_row(reader, source)) }
+    if not reader.row.all(each => each.is_blank()) { found.push(read_row(reader)) }
   }
 
   found
 }
 
-fn read_row(row: csv.Reader, source: Str) -> Transmission {
+fn read_transmission(row: csv.Reader, source: Str) -> Transmission {
   Transmission {
     reference: "{source}:{row.line}",
     episode: Episode { series: name_in(row, "series"), name: name_in(row, "episode") },
@@ -44,6 +61,16 @@ fn read_row(row: csv.Reader, source: Str) -> Transmission {
     on_air: Period.between(time_in(row, "start"), time_in(row, "end"))
       else fail bad_cell(row, "end", "has to be after start"),
     is_interrupted: is_interrupted(row),
+    license: Name.read(row.get("license") else ""),
+  }
+}
+
+fn read_listed(row: csv.Reader, source: Str) -> listings.Row {
+  listings.Row {
+    reference: "{source}:{row.line}",
+    episode: Episode { series: name_in(row, "series"), name: name_in(row, "episode") },
+    online: Stretch.between(time_in(row, "opens"), time_or_none_in(row, "closes"))
+      else fail bad_cell(row, "closes", "has to be after opens"),
     license: Name.read(row.get("license") else ""),
   }
 }
@@ -56,6 +83,10 @@ fn time_in(row: csv.Reader, column: Str) -> Moment {
   calendar.parse_time(cell(row, column)) catch problem {
     fail bad_cell(row, column, problem.message)
   }
+}
+
+fn time_or_none_in(row: csv.Reader, column: Str) -> Moment? {
+  if cell(row, column).is_empty() { none } else { time_in(row, column) }
 }
 
 fn is_interrupted(row: csv.Reader) -> Bool {

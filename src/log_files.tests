@@ -1,4 +1,4 @@
-import ./samples { cut_off, sent, under }
+import ./samples { cut_off, listed, name, sent, under }
 
 const headings: Str = "series,episode,channel,start,end,interrupted\n"
 
@@ -65,4 +65,38 @@ test "a row may name its license, in a log or a schedule" {
     Transmission { ..under("L-1", sent("TV1", 0h)), reference: "log:2" },
     Transmission { ..sent("TV1", 1h), reference: "log:3" },
   ]
+}
+
+test "a listing is read as a log is, and a row may lack an end or name a license" {
+  text = "\u{feff}Closes;Opens;Note;Series;Episode; License\r\n"
+    + "2027-01-01T00:00Z;2027-01-01 00:00;early, again;Sorjonen;1;\r\n;;;;;\r\n"
+    + "{each("", " ")};2027-01-01 01:00;;Sorjonen;1; L-1 \r\n"
+  expect parse_listing(text, "web") == [
+    listings.Row { ..listed(0h, 2h), reference: "web:2" },
+    listings.Row { ..listed(1h, none), reference: "web:4", license: name("L-1") },
+  ]
+}
+
+fn listing_refusal(text: Str) -> Text {
+  _ = parse_listing(text, "web") catch e { return "{e}" }
+  "accepted"
+}
+
+test "a listing needs each of its columns, so a misspelled closes isn't taken for no end" {
+  all: Str = "series,episode,opens,closes\n"
+  column = each("series", "episode", "opens", "closes")
+  expect parse_listing(all, "web").is_empty()
+  expect listing_refusal(all.replace(column, "x")) == "line 1: there's no column called {column}"
+}
+
+fn row_refusal(row: Str) -> Text { listing_refusal("series,episode,opens,closes\n{row}") }
+
+test row_refusal {
+  " ,1,2027-01-01 01:00,"                 => "line 2: series can't be blank"
+  "S,,2027-01-01 01:00,"                  => "line 2: episode can't be blank"
+  "S,1,,"                                 => "line 2: opens isn't a date and time such as 2027-01-31 21:00"
+  "S,1,2027-01-01 01:00,2027-01-02"       => "line 2: closes isn't a date and time such as 2027-01-31 21:00"
+  "S,1,2027-01-01 01:00,2027-03-28 03:30" => "line 2: closes never came, as the clocks went forward"
+  "S,1,2027-01-01 01:00,2027-01-01 01:00" => "line 2: closes has to be after opens"
+  "S,1,2027-01-01 01:00,2027-01-01 00:59" => "line 2: closes has to be after opens"
 }

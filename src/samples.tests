@@ -1,6 +1,7 @@
 // Short ways for tests to write their data.
-import ./calendar { Period }
+import ./calendar { Period, Stretch }
 import ./licenses { License, Terms }
+import ./listings
 import ./names { Episode, Name }
 import ./transmissions { Transmission }
 
@@ -15,6 +16,10 @@ pub fn at(offset: Duration) -> Moment {
 
 pub fn period(start: Duration, end: Duration) -> Period {
   Period { start: at(start), end: at(end) }
+}
+
+pub fn stretch(start: Duration, end: Duration?) -> Stretch {
+  Stretch { start: at(start), end: end.map(offset => at(offset)) }
 }
 
 // Two runs on TV1 and TV2, within 1,000 hours.
@@ -43,4 +48,9 @@ pub fn cut_off(channel: Str, start: Duration, length: Duration = 20m) -> Transmi
 
 pub fn under(id: Str, transmission: Transmission) -> Transmission {
   Transmission { ..transmission, license: name(id) }
+}
+
+// A listing's row for episode 1.
+pub fn listed(opens: Duration, closes: Duration?) -> listings.Row {
+  listings.Row { reference: "from {opens}", episode: episode("1"), online: stretch(opens, closes) }
 }

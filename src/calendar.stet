@@ -18,6 +18,11 @@ pub fn Period.between(start: Moment, end: Moment) -> Period? {
 
 pub fn Period.contains(self, other: Period) -> Bool { @start <= other.start and other.end <= @end }
 
+// Whether the period has begun and not ended. One that reaches the end of the calendar never ends.
+pub fn Period.is_in_force(self, moment: Moment) -> Bool {
+  @start <= moment and (moment < @end or @end >= end_of_calendar)
+}
+
 pub fn Period.last_day(self) -> Date { date_of(@end - 1us) }
 
 // The time from `start` up to, but not including, `end`. Without an end, it goes on for good.
@@ -26,6 +31,10 @@ pub data Stretch { start: Moment, end: Moment? }
 
 pub fn Stretch.between(start: Moment, end: Moment?) -> Stretch? {
   if end is some(last) and last <= start { none } else { Stretch { start, end } }
+}
+
+pub fn Stretch.has(self, moment: Moment) -> Bool {
+  @start <= moment and not (@end is some(last) and last <= moment)
 }
 
 pub fn date_of(moment: Moment) -> Date { finland.to_local(moment).date }

@@ -8,6 +8,7 @@ import ./calendar
 import ./contract_files
 import ./ledgers { Ledger }
 import ./licenses { License }
+import ./listings
 import ./log_files
 import ./reports
 import ./schedules
@@ -21,6 +22,8 @@ type Command =
   | log(contracts: cli.File, log: cli.File)  // show how each transmission was counted
   | streaming(contracts: cli.File, log: cli.File)  // list the streaming periods
   | check(contracts: cli.File, log: cli.File, schedule: cli.File)  // test a schedule for breaches
+  // test what's online for breaches
+  | online(contracts: cli.File, log: cli.File, listing: cli.File)
 
 data LeftOptions {
   today: Date?,  // the day by which unused runs have lapsed (default: today in Finland)
@@ -52,6 +55,13 @@ fn read_contracts(file: cli.File) -> List<License> {
 fn read_transmissions(file: cli.File, kind: log_files.Kind) -> List<Transmission> {
   text = io.read_text(file.path())
   log_files.parse(text, kind, file.text()) catch e {
+    fail BadFile { name: file.text(), problem: "{e}" }
+  }
+}
+
+fn read_listing(file: cli.File) -> List<listings.Row> {
+  text = io.read_text(file.path())
+  log_files.parse_listing(text, file.text()) catch e {
     fail BadFile { name: file.text(), problem: "{e}" }
   }
 }
@@ -88,6 +98,10 @@ fn run(command: Command) -> Report {
         text: reports.breaches(forecast.breaches),
         has_breach: not forecast.breaches.is_empty(),
       }
+    }
+    :online(contracts, log, listing) => {
+      breaches = listings.check(read_ledger(contracts, log), read_listing(listing))
+      Report { text: reports.online_breaches(breaches), has_breach: not breaches.is_empty() }
     }
   }
 }

@@ -388,3 +388,199 @@ test "a row that names another license isn't the rest of a cut-off part" with sc
     expect run_command("log c.json log.csv") == CommandResult { stdout }
   })
 }
+
+fn jaatie_license(id: Str, first_day: Str, last_day: Str, terms: Str) -> Text {
+  """
+    \{"id": "{id}", "series": "Jäätie", "episodes": [1, 2], "channels": ["TV1", "TV2"],
+      "first_day": "{first_day}", "last_day": "{last_day}", {terms}}
+    """
+}
+
+fn spring_license(terms: Str) -> Text { jaatie_license("A", "2027-01-01", "2027-06-30", terms) }
+
+fn write_contracts(licenses: [Text]) { write_file("contracts.json", "[{licenses.join(",")}]") }
+
+test "online passes rows within their periods, whatever is unlicensed" with scenarios {
+  log = """
+    series,episode,channel,start,end,interrupted
+    Jäätie,1,TV1,2027-01-04 21:00,2027-01-04 21:50,
+    Jäätie,1,TV2,2027-01-06 14:00,2027-01-06 14:50,
+    Jäätie,2,Teema,2027-01-11 21:00,2027-01-11 21:50,
+    """
+  listing = """
+    series,episode,opens,closes
+    Jäätie,1,2027-01-04 21:00,2027-02-05 14:00
+    JÄÄTIE,1,2027-01-10 00:00,2027-01-20 00:00
+    """
+  with_tool(() => {
+    write_contracts([
+      spring_license(
+        `"runs": 2, "streaming": {"days": 30}, `
+          + `"free_repeats": {"count": 1, "within_hours": 48}`
+      ),
+    ])
+    write_file("log.csv", log)
+    write_file("online.csv", listing)
+    expect run_command("online contracts.json log.csv online.csv")
+      == CommandResult { stdout: "no breaches\n" }
+  })
+}
+
+test "online lists what went up early, stayed up late or is never taken down" with scenarios {
+  log = """
+    series,episode,channel,start,end,interrupted
+    Jäätie,1,TV1,2027-01-04 21:00,2027-01-04 21:50,
+    Jäätie,2,TV1,2027-06-20 21:00,2027-06-20 21:50,
+    """
+  listing = """
+    series,episode,opens,closes
+    Jäätie,2,2027-06-20 21:00,2027-07-20 21:00
+    Jäätie,1,2027-01-04 06:00,
+    """
+  stdout = """
+    4 breaches:
+    row           series  episode  from              until             reason
+    online.csv:3  Jäätie  1        2027-01-04 06:00  2027-01-04 21:00  not aired yet
+    online.csv:3  Jäätie  1        2027-02-03 21:00  2027-07-01 00:00  window has closed
+    online.csv:2  Jäätie  2        2027-07-01 00:00  2027-07-20 21:00  outside the license's dates
+    online.csv:3  Jäätie  1        2027-07-01 00:00  no end            outside the license's dates
+
+    """
+  with_tool(() => {
+    write_contracts([spring_license(`"runs": 2, "streaming": {"days": 30}`)])
+    write_file("log.csv", log)
+    write_file("online.csv", listing)
+    expect run_command("online contracts.json log.csv online.csv")
+      == CommandResult { exit_code: 1, stdout }
+  })
+}
+
+test "online finds the gap between two windows, by the Finnish clock" with scenarios {
+  log = """
+    series,episode,channel,start,end,interrupted
+    Jäätie,1,TV1,2027-03-22 21:00,2027-03-22 21:50,
+    Jäätie,1,Teema,2027-04-01 21:00,2027-04-01 21:50,
+    Jäätie,1,TV2,2027-04-10 14:00,2027-04-10 14:50,
+    """
+  listing = """
+    series,episode,opens,closes
+    Jäätie,1,2027-03-22T19:00+00:00,2027-04-17 14:00
+    """
+  stdout = """
+    1 breach:
+    row           series  episode  from              until             reason
+    online.csv:2  Jäätie  1        2027-03-29 21:00  2027-04-10 14:00  window has closed
+
+    """
+  with_tool(() => {
+    write_contracts([spring_license(`"runs": 2, "streaming": {"days": 7}`)])
+    write_file("log.csv", log)
+    write_file("online.csv", listing)
+    expect run_command("online contracts.json log.csv online.csv")
+      == CommandResult { exit_code: 1, stdout }
+  })
+}
+
+test "a listing's row may use a renewal that has aired, unless it names another license"
+    with scenarios {
+  log = """
+    series,episode,channel,start,end,interrupted,license
+    Jäätie,1,TV1,2027-06-10 21:00,2027-06-10 21:50,,
+    Jäätie,2,TV1,2027-06-11 21:00,2027-06-11 21:50,,
+    Jäätie,1,TV1,2027-06-25 21:00,2027-06-25 21:50,,B
+    """
+  listing = """
+    series,episode,opens,closes,license
+    Jäätie,1,2027-06-10 21:00,2027-07-25 21:00,
+    Jäätie,2,2027-06-11 21:00,2027-07-11 21:00,
+    Jäätie,1,2027-06-10 21:00,2027-07-10 21:00,a
+    Jäätie,1,2027-06-10 21:00,2027-07-10 21:00,B
+    """
+  stdout = """
+    4 breaches:
+    row           series  episode  from              until             reason
+    online.csv:5  Jäätie  1        2027-06-10 21:00  2027-06-15 00:00  outside the license's dates
+    online.csv:5  Jäätie  1        2027-06-15 00:00  2027-06-25 21:00  not aired yet
+    online.csv:3  Jäätie  2        2027-07-01 00:00  2027-07-11 21:00  not aired yet
+    online.csv:4  Jäätie  1        2027-07-01 00:00  2027-07-10 21:00  outside the license's dates
+
+    """
+  with_tool(() => {
+    write_contracts([
+      spring_license(`"runs": 2, "streaming": {"days": 30}`),
+      jaatie_license("B", "2027-06-15", "2027-12-31", `"runs": 2, "streaming": {"days": 30}`),
+    ])
+    write_file("log.csv", log)
+    write_file("online.csv", listing)
+    expect run_command("online contracts.json log.csv online.csv")
+      == CommandResult { exit_code: 1, stdout }
+  })
+}
+
+test "online says when there are no streaming rights, or no such license" with scenarios {
+  log = """
+    series,episode,channel,start,end,interrupted
+    Jäätie,1,TV1,2027-01-04 21:00,2027-01-04 21:50,
+    """
+  listing = """
+    series;episode;opens;closes;license;note
+    jäätie;1;2027-01-04 21:00;2027-01-11 21:00;;catch-up
+    Jäätie;3;2027-01-04 21:00;;;
+    Jäätie;1;2027-01-02 12:00;2027-01-03 12:00;Z;
+    """
+  stdout = """
+    3 breaches:
+    row           series  episode  from              until             reason
+    online.csv:4  Jäätie  1        2027-01-02 12:00  2027-01-03 12:00  no license of that name has this episode
+    online.csv:2  jäätie  1        2027-01-04 21:00  2027-01-11 21:00  no streaming rights
+    online.csv:3  Jäätie  3        2027-01-04 21:00  no end            no license has this episode
+
+    """
+  with_tool(() => {
+    write_contracts([spring_license(`"runs": 2`)])
+    write_file("log.csv", log)
+    write_file("online.csv", listing)
+    expect run_command("online contracts.json log.csv online.csv")
+      == CommandResult { exit_code: 1, stdout }
+  })
+}
+
+test "a listing's row that closes as it opens is refused with its place" with scenarios {
+  log = """
+    series,episode,channel,start,end,interrupted
+    Jäätie,1,TV1,2027-01-04 21:00,2027-01-04 21:50,
+    """
+  listing = """
+    series,episode,opens,closes
+    Jäätie,1,2027-01-04 21:00,2027-01-05 21:00
+    Jäätie,1,2027-01-08 21:00,2027-01-08 21:00
+    """
+  with_tool(() => {
+    write_contracts([spring_license(`"runs": 1, "streaming": {"days": 30}`)])
+    write_file("log.csv", log)
+    write_file("online.csv", listing)
+    expect run_command("online contracts.json log.csv online.csv")
+      == refused("online.csv: line 3: closes has to be after opens")
+  })
+}
+
+test "online ends a breach at the end of the calendar only if its row ends there" with scenarios {
+  listing = """
+    series,episode,opens,closes
+    Jäätie,2,2027-01-11 21:00,
+    Jäätie,2,2027-01-11 21:00,9999-12-31 24:00
+    """
+  stdout = """
+    2 breaches:
+    row           series  episode  from              until             reason
+    online.csv:2  Jäätie  2        2027-02-10 21:00  no end            window has closed
+    online.csv:3  Jäätie  2        2027-02-10 21:00  9999-12-31 24:00  window has closed
+
+    """
+  with_tool(() => {
+    write_file("contracts.json", contracts_json.replace("2027-06-30", "9999-12-31"))
+    write_file("online.csv", listing)
+    expect run_command("online contracts.json log.csv online.csv")
+      == CommandResult { exit_code: 1, stdout }
+  })
+}

@@ -5,6 +5,7 @@ import ./accounts { Account }
 import ./calendar { format_time }
 import ./entries { Standing }
 import ./ledgers { Ledger, Unlicensed }
+import ./listings { Breach }
 import ./streaming
 import ./transmissions { Transmission }
 
@@ -44,9 +45,28 @@ pub fn streaming_periods(ledger: Ledger) -> Text {
   unicode.format_table(rows, [])
 }
 
-pub fn breaches(found: [Unlicensed]) -> Text {
-  if found.is_empty() { return "no breaches\n" }
-  "{found.size.with_noun("breach", "breaches")}:\n{refusals(found)}"
+pub fn breaches(found: [Unlicensed]) -> Text { counted_breaches(found.size, refusals(found)) }
+
+pub fn online_breaches(found: [Breach]) -> Text {
+  var rows: List<List<Text>> = [["row", "series", "episode", "from", "until", "reason"]]
+  for breach in found { rows.push(breach_row(breach)) }
+  counted_breaches(found.size, unicode.format_table(rows, []))
+}
+
+fn counted_breaches(count: Size, details: Str) -> Text {
+  if count == 0 { return "no breaches\n" }
+  "{count.with_noun("breach", "breaches")}:\n{details}"
+}
+
+fn breach_row(breach: Breach) -> List<Text> {
+  [
+    breach.row.reference,
+    "{breach.row.episode.series}",
+    "{breach.row.episode.name}",
+    format_time(breach.during.start),
+    breach.during.end.map(end => format_time(end)) else "no end",
+    breach.reason.label,
+  ]
 }
 
 fn by_series(ledger: Ledger) -> List<Account> {

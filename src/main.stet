@@ -11,7 +11,7 @@ import ./licenses { License }
 import ./listings
 import ./log_files
 import ./reports
-import ./schedules
+import ./schedules { Forecast }
 import ./transmissions { Transmission }
 
 // Counts the runs that a transmission log (CSV) has used under program licenses (JSON).
@@ -20,17 +20,22 @@ data Options { command: Command }
 type Command =
   | left(contracts: cli.File, log: cli.File, LeftOptions)  // list the runs left for each episode
   | log(contracts: cli.File, log: cli.File)  // show how each transmission was counted
-  | streaming(contracts: cli.File, log: cli.File)  // list the streaming periods
+  | streaming(contracts: cli.File, log: cli.File, Planning)  // list the streaming periods
   | check(contracts: cli.File, log: cli.File, schedule: cli.File)  // test a schedule for breaches
   // test what's online for breaches
-  | online(contracts: cli.File, log: cli.File, listing: cli.File)
+  | online(contracts: cli.File, log: cli.File, listing: cli.File, Planning)
 
 data LeftOptions {
   today: Date?,  // the day by which unused runs have lapsed (default: today in Finland)
 }
 
+data Planning {
+  schedule: cli.File?,  // go by the periods that there would be once this schedule had aired
+}
+
 Options is cli.Cli { command as "COMMAND" }
 LeftOptions is cli.Cli { today as "--today DATE" }
+Planning is cli.Cli { schedule as "--schedule SCHEDULE" }
 
 data Report { text: Text, has_breach: Bool }
 data BadFile { name: Text, problem: Text }
@@ -70,6 +75,19 @@ fn read_ledger(contracts: cli.File, log: cli.File) -> Ledger {
   ledgers.fold(read_contracts(contracts), read_transmissions(log, :log))
 }
 
+fn read_forecast(contracts: cli.File, log: cli.File, schedule: cli.File) -> Forecast {
+  schedules.check(
+    read_contracts(contracts),
+    read_transmissions(log, :log),
+    read_transmissions(schedule, :schedule),
+  )
+}
+
+fn read_planned_ledger(contracts: cli.File, log: cli.File, planning: Planning) -> Ledger {
+  schedule = planning.schedule else return read_ledger(contracts, log)
+  read_forecast(contracts, log, schedule).ledger
+}
+
 fn run(command: Command) -> Report {
   match command {
     :left(contracts, log, options) => {
@@ -84,23 +102,20 @@ fn run(command: Command) -> Report {
       ledger = read_ledger(contracts, log)
       Report { text: reports.log(ledger), has_breach: not ledger.unlicensed.is_empty() }
     }
-    :streaming(contracts, log) => Report {
-      text: reports.streaming_periods(read_ledger(contracts, log)),
+    :streaming(contracts, log, planning) => Report {
+      text: reports.streaming_periods(read_planned_ledger(contracts, log, planning)),
       has_breach: false,
     }
     :check(contracts, log, schedule) => {
-      forecast = schedules.check(
-        read_contracts(contracts),
-        read_transmissions(log, :log),
-        read_transmissions(schedule, :schedule),
-      )
+      forecast = read_forecast(contracts, log, schedule)
       Report {
         text: reports.breaches(forecast.breaches),
         has_breach: not forecast.breaches.is_empty(),
       }
     }
-    :online(contracts, log, listing) => {
-      breaches = listings.check(read_ledger(contracts, log), read_listing(listing))
+    :online(contracts, log, listing, planning) => {
+      ledger = read_planned_ledger(contracts, log, planning)
+      breaches = listings.check(ledger, read_listing(listing))
       Report { text: reports.online_breaches(breaches), has_breach: not breaches.is_empty() }
     }
   }

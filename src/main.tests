@@ -5,9 +5,15 @@ import server/scenarios { CommandResult, run_command, start_command, write_file 
 const contracts_json: Str = embed "../example/contracts.json"
 const log_csv: Str = embed "../example/log.csv"
 const schedule_csv: Str = embed "../example/schedule.csv"
+const online_csv: Str = embed "../example/online.csv"
 
 fn with_tool(scene: fn()) {
-  files = [("contracts.json", contracts_json), ("log.csv", log_csv), ("schedule.csv", schedule_csv)]
+  files = [
+    ("contracts.json", contracts_json),
+    ("log.csv", log_csv),
+    ("schedule.csv", schedule_csv),
+    ("online.csv", online_csv),
+  ]
   scenarios.run(main, autostart: false, files: files.map(x => (x.0, x.1.bytes)), scene)
 }
 
@@ -582,5 +588,82 @@ test "online ends a breach at the end of the calendar only if its row ends there
     write_file("online.csv", listing)
     expect run_command("online contracts.json log.csv online.csv")
       == CommandResult { exit_code: 1, stdout }
+  })
+}
+
+test "a schedule opens windows, apart from its rows that would be unlicensed" with scenarios {
+  log = """
+    series,episode,channel,start,end,interrupted
+    Jäätie,1,TV1,2027-01-04 21:00,2027-01-04 21:50,
+    """
+  schedule = """
+    series,episode,channel,start,end
+    Jäätie,1,TV2,2027-02-01 21:00,2027-02-01 21:50
+    Jäätie,2,TV1,2027-06-14 21:00,2027-06-14 21:50
+    """
+  listing = """
+    series,episode,opens,closes
+    Jäätie,1,2027-01-04 21:00,2027-03-03 21:00
+    Jäätie,2,2027-06-14 21:00,2027-07-01 00:00
+    """
+  breaches = """
+    1 breach:
+    row           series  episode  from              until             reason
+    online.csv:2  Jäätie  1        2027-02-03 21:00  2027-03-03 21:00  window has closed
+
+    """
+  streamed = """
+    series  episode  license  opens             closes
+    Jäätie  1        A        2027-01-04 21:00  2027-02-03 21:00
+    Jäätie  2        A        2027-06-14 21:00  2027-07-01 00:00
+
+    """
+  with_tool(() => {
+    write_contracts([spring_license(`"runs": 1, "streaming": {"days": 30}`)])
+    write_file("log.csv", log)
+    write_file("schedule.csv", schedule)
+    write_file("online.csv", listing)
+    expect run_command("online contracts.json log.csv online.csv --schedule schedule.csv")
+      == CommandResult { exit_code: 1, stdout: breaches }
+    expect run_command("streaming contracts.json log.csv --schedule schedule.csv")
+      == CommandResult { stdout: streamed }
+  })
+}
+
+const planning_commands: List<Text> = [
+  "online contracts.json log.csv online.csv",
+  "streaming contracts.json log.csv",
+]
+
+test "a schedule gives the answer that its rows give in the log" with scenarios {
+  // Episode 2 gets a second run. Episode 1's logged run is taken by an earlier one.
+  rows = """
+    Jäätie,2,TV1,2027-06-27 21:00,2027-06-27 21:50,
+    Jäätie,1,TV1,2027-01-01 21:00,2027-01-01 21:50,
+    Jäätie,1,TV1,2027-01-02 21:00,2027-01-02 21:50,
+    """
+  with_tool(() => {
+    write_file("plan.csv", "{log_csv.lines()[0]}\n{rows}")
+    for command in planning_commands {
+      write_file("log.csv", log_csv)
+      planned = run_command("{command} --schedule plan.csv")
+      expect planned != run_command(command) and planned.stderr == ""
+
+      write_file("log.csv", log_csv + rows)
+      expect planned == run_command(command)
+    }
+  })
+}
+
+test "a schedule is refused as in check" with scenarios {
+  with_tool(() => {
+    write_file("bad.csv", schedule_csv.replace("14:50", "13:50"))
+    for schedule in ["missing.csv", "online.csv", "bad.csv", "log.csv"] {
+      refusal = run_command("check contracts.json log.csv {schedule}")
+      expect refusal.exit_code == 2
+      for command in planning_commands {
+        expect run_command("{command} --schedule {schedule}") == refusal
+      }
+    }
   })
 }

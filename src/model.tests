@@ -7,6 +7,7 @@ import ./contract_files
 import ./entries { Standing }
 import ./ledgers
 import ./licenses { FreeRepeats, License, Opener, Streaming, Terms }
+import ./listings
 import ./log_files
 import ./model_clock { autumn_day, day_minutes, midnight, spring_day, summer_end, summer_start }
 import ./names { Episode }
@@ -49,6 +50,10 @@ data Case { deals: List<Deal>, rows: List<Row> }
 type Source = records | files
 
 data Counted { row: Row, deal: Int, run: Int, lead: Row, role: Role }
+
+// A row of a listing, and a stretch in which one isn't allowed.
+data Posting { series: Int, episode: Int, opens: Int, closes: Int?, named: Int? }
+data Offense { posting: Int, from: Int, until: Int?, reason: listings.Reason }
 
 fn has_episode(deal: Deal, row: Row) -> Bool {
   deal.series == row.series and deal.episodes.has(row.episode)
@@ -201,6 +206,62 @@ fn may_stream(deal: Deal, history: [Counted], episode: Int, minute: Int) -> Bool
   })
 }
 
+fn online_reason(
+  deals: [Deal],
+  history: [Counted],
+  posting: Posting,
+  minute: Int,
+) -> listings.Reason? {
+  usable = deals.filter(
+    deal => deal.series == posting.series
+      and deal.episodes.has(posting.episode)
+      and (posting.named is none or posting.named == deal.id)
+  )
+  if usable.any(deal => may_stream(deal, history, posting.episode, minute)) { return none }
+
+  in_dates = usable.filter(deal => deal.start <= minute < deal.end)
+  with_terms = in_dates.filter(deal => deal.streaming_days is not none)
+  aired = history.filter(past => past.row.episode == posting.episode and past.row.start <= minute)
+  if with_terms.any(deal => aired.any(past => past.deal == deal.id)) { return :window_closed }
+  if not with_terms.is_empty() { return :not_aired }
+  if not in_dates.is_empty() { return :no_rights }
+  if not usable.is_empty() { return :outside_dates }
+  if posting.named is none { :no_license } else { :no_such_license }
+}
+
+// Every minute at which anything starts or ends, or would if any row opened a window under any
+// deal.
+fn eventful_minutes(case: Case) -> List<Int> {
+  var minutes = case.rows.flat_map(row => [row.start, row.end])
+  for deal in case.deals {
+    minutes.extend([deal.start, deal.end])
+    minutes.append(case.rows.map(row => streaming_end(deal, row)))
+  }
+
+  Set.of(minutes).keys().sorted()
+}
+
+fn offenses(case: Case, postings: [Posting]) -> List<Offense> {
+  (_, history) = model(case.deals, case.rows)
+  minutes = eventful_minutes(case)
+  var found = List<Offense>()
+  for at, posting in postings {
+    later = minutes.filter(minute => posting.opens < minute < (posting.closes else Int.max_value()))
+    judged = ([posting.opens] + later).map(
+      minute => (minute, online_reason(case.deals, history, posting, minute))
+    )
+    for i, (from, verdict) in judged {
+      if verdict is some(why) and (i == 0 or judged[i - 1].1 != verdict) {
+        until =
+          judged[i..].first_where(each => each.1 != verdict).map(each => each.0) else posting.closes
+        found.push(Offense { posting: at, from, until, reason: why })
+      }
+    }
+  }
+
+  found.sorted_by(each => (each.from, each.posting))
+}
+
 fn one_of(edit rng: Rng, choices: [Int]) -> Int { choices[rng.below(choices.size)] }
 
 fn none_or_one_of(edit rng: Rng, choices: [Int]) -> Int? {
@@ -292,6 +353,25 @@ fn draw_case(seed: Int, source: Source, has_names: Bool = false) -> Case {
   Case { rows: if has_names { draw_names(edit rng, rows, deals.size) } else { rows }, deals }
 }
 
+// Rows open and close as something else happens, or a minute to either side.
+fn draw_postings(edit rng: Rng, case: Case) -> List<Posting> {
+  minutes = eventful_minutes(case).flat_map(minute => [minute - 1, minute, minute, minute + 1])
+  List.filled_by(Size(rng.below(8)), _ => {
+    opens = one_of(edit rng, minutes)
+    Posting {
+      series: draw_series(edit rng),
+      episode: rng.below(2),
+      opens,
+      closes: if rng.chance(0.2) {
+        none
+      } else {
+        none_or_one_of(edit rng, minutes.filter(minute => minute > opens))
+      },
+      named: if rng.chance(0.3) { rng.below(case.deals.size + 1) } else { none },
+    }
+  })
+}
+
 fn to_license(deal: Deal) -> License {
   License {
     id: samples.name("{deal.id}"),
@@ -374,6 +454,35 @@ fn transmissions_from(source: Source, rows: [Row], kind: log_files.Kind) -> List
   }
 }
 
+fn to_listed(posting: Posting, line: Int) -> listings.Row {
+  listings.Row {
+    reference: "online:{line}",
+    episode: Episode {
+      series: samples.name("Series {posting.series}"),
+      name: samples.name("{posting.episode}"),
+    },
+    online: samples.stretch(posting.opens * 1m, posting.closes.map(minute => minute * 1m)),
+    license: posting.named.map(id => samples.name("{id}")),
+  }
+}
+
+fn listing_line(posting: Posting) -> Text {
+  opens = model_clock.time_text(posting.opens)
+  closes = posting.closes.map(minute => model_clock.time_text(minute)) else ""
+  named = posting.named.map(id => "{id}") else ""
+  "Series {posting.series},{posting.episode},{opens},{closes},{named}"
+}
+
+fn listing_from(source: Source, postings: [Posting]) -> List<listings.Row> {
+  match source {
+    :records => List.filled_by(postings.size, at => to_listed(postings[at], at + 2))
+    :files => {
+      lines = postings.map(listing_line).join("\n")
+      log_files.parse_listing("series,episode,opens,closes,license\n{lines}", "online")
+    }
+  }
+}
+
 // Compares the two answers, and returns the model's.
 fn compare(case: Case, source: Source) -> List<Standing> {
   Case { deals, rows } = case
@@ -436,6 +545,31 @@ fn compare_schedule(seed: Int, source: Source, has_names: Bool) -> List<Bool> {
   expected.map(row => proposed.has(row))
 }
 
+// Compares a listing's breaches, first with every row in the log and then with some in a schedule.
+// Returns the model's.
+fn compare_listing(seed: Int, source: Source, has_names: Bool) -> List<Offense> {
+  case = draw_case(seed, source, has_names)
+  var rng = random.stream(seed, 2)
+  postings = draw_postings(edit rng, case)
+  found = offenses(case, postings)
+  expected = found.map(each => listings.Breach {
+    row: to_listed(postings[each.posting], each.posting + 2),
+    during: samples.stretch(each.from * 1m, each.until.map(minute => minute * 1m)),
+    reason: each.reason,
+  })
+
+  contracts = licenses_from(source, case.deals)
+  listing = listing_from(source, postings)
+  ledger = ledgers.fold(contracts, transmissions_from(source, case.rows, :log))
+  expect listings.check(ledger, listing) == expected
+
+  split = rng.below(case.rows.size + 1)
+  log = transmissions_from(source, case.rows[split..], :log)
+  schedule = transmissions_from(source, case.rows[..split], :schedule)
+  expect listings.check(schedules.check(contracts, log, schedule).ledger, listing) == expected
+  found
+}
+
 fn unlabeled(sent: Transmission) -> Transmission { Transmission { ..sent, reference: "" } }
 
 test "the library agrees with the model" (seed: Int) {
@@ -448,6 +582,20 @@ test "a schedule's breaches agree with the model" (seed: Int) {
   for source in Source.all {
     for has_names in [false, true] { _ = compare_schedule(seed, source, has_names) }
   }
+}
+
+test "a listing's breaches agree with the model, with a schedule or without" (seed: Int) {
+  for source in Source.all {
+    for has_names in [false, true] { _ = compare_listing(seed, source, has_names) }
+  }
+}
+
+test "the drawn listings reach every reason, and breaches with no end" {
+  source = each(Source.all)
+  var seen = List<Offense>()
+  for seed in 0..300 { seen.append(compare_listing(seed, source, true)) }
+  for why in listings.Reason.all { expect seen.count(each => each.reason == why) > 20 }
+  expect seen.count(each => each.until is none) > 20
 }
 
 test "the drawn schedules pass, breach, and take the runs of logged rows" {

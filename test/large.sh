@@ -1,6 +1,7 @@
 #!/bin/sh
 # Runs every command on more than a broadcaster's whole catalog: 20,000 episodes and 220,000
-# transmissions, plus one short program that airs 4,000 times. It runs in an empty folder.
+# transmissions, plus one short program that airs 4,000 times, and a listing of 64,000 rows. It runs
+# in an empty folder.
 set -eu
 
 awk 'BEGIN {
@@ -12,6 +13,7 @@ awk 'BEGIN {
 
   print "series,episode,channel,start,end,interrupted" > "log.csv"
   print "series,episode,channel,start,end" > "schedule.csv"
+  print "series,episode,opens,closes" > "online.csv"
   print "[" > "contracts.json"
   for (s = 1; s <= 1000; s++) {
     printf "{\"id\": \"L%d\", \"series\": \"S%d\", \"episodes\": [%s], \"runs\": 4, %s},\n",
@@ -29,6 +31,10 @@ awk 'BEGIN {
       # The second of these is one run too many.
       for (year = 2028; year <= 2029; year++)
         printf "S%d,%d,TV1,%d-05-01 10:00,%d-05-01 11:00\n", s, e, year, year > "schedule.csv"
+      # One row is within its window, one goes up early, and one needs the schedule and stays up.
+      printf "S%d,%d,2022-05-%02d 10:00,2022-05-31 00:00\n", s, e, e > "online.csv"
+      printf "S%d,%d,2021-05-%02d 06:00,2021-05-31 00:00\n", s, e, e > "online.csv"
+      printf "S%d,%d,2028-05-01 10:00,\n", s, e > "online.csv"
     }
   }
 
@@ -37,12 +43,22 @@ awk 'BEGIN {
   for (n = 0; n < 4000; n++) {
     day = sprintf("%d-%02d-%02d", 2020 + int(n / 600), 1 + int(n / 50) % 12, 1 + int(n / 2) % 25)
     printf "Short,1,TV1,%s 1%d:00,%s 1%d:05,\n", day, n % 2, day, n % 2 > "log.csv"
+    printf "Short,1,%s 1%d:00,%s 23:00\n", day, n % 2, day > "online.csv"
   }
 }'
 
 expect_count() {
   found=$(grep -cE -- "$2" out) || true
   [ "$found" = "$1" ] || { echo "expected $1 lines with '$2', but got $found"; exit 1; }
+}
+
+expect_online_breaches() {
+  code=0
+  "$PROGRAM" online "$@" > out || code=$?
+  [ "$code" = 1 ] || { echo "expected online to exit with 1, but got $code"; exit 1; }
+  expect_count 1 '^60,000 breaches'
+  expect_count 20000 '06:00 .* 10:00 +not aired yet'
+  expect_count 20000 '2031-01-01 00:00 +no end +outside'
 }
 
 "$PROGRAM" left contracts.json log.csv --today 2027-01-01 > out
@@ -64,6 +80,15 @@ code=0
 [ "$code" = 1 ] || { echo "expected check to exit with 1, but got $code"; exit 1; }
 expect_count 1 '^20,000 breaches'
 expect_count 20000 '2029-05-01.*no runs left'
+
+"$PROGRAM" streaming contracts.json log.csv --schedule schedule.csv > out
+expect_count 80000 '^S[0-9]'
+
+expect_online_breaches contracts.json log.csv online.csv
+expect_count 20000 '2028-05-01 10:00 +2031-01-01 00:00 +window has closed'
+
+expect_online_breaches contracts.json log.csv online.csv --schedule schedule.csv
+expect_count 20000 '2028-05-31 10:00 +2031-01-01 00:00 +window has closed'
 
 # Each series gets a second license that ends first, and every row names the original one.
 awk '/"id": "L/ { sooner = $0; sub(/"L/, "\"M", sooner); sub(/2030-12-31/, "2029-12-31", sooner)
@@ -89,3 +114,6 @@ code=0
 "$PROGRAM" check both.json named_log.csv named_schedule.csv > out || code=$?
 [ "$code" = 1 ] || { echo "expected check to exit with 1, but got $code"; exit 1; }
 expect_count 20000 '2029-05-01.*no runs left'
+
+expect_online_breaches both.json named_log.csv online.csv --schedule named_schedule.csv
+expect_count 20000 '2028-05-31 10:00 +2031-01-01 00:00 +window has closed'

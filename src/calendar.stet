@@ -18,8 +18,18 @@ pub fn Period.between(start: Moment, end: Moment) -> Period? {
 
 pub fn Period.contains(self, other: Period) -> Bool { @start <= other.start and other.end <= @end }
 
+pub spec fn Period.has_ended(self, moment: Moment) -> Bool {
+  @end <= moment and @end < end_of_calendar
+}
+
+pub spec fn Period.lasts_at(self, moment: Moment) -> Bool {
+  @start <= moment and not @has_ended(moment)
+}
+
 // Whether the period has begun and not ended. One that reaches the end of the calendar never ends.
 pub fn Period.is_in_force(self, moment: Moment) -> Bool {
+  claim result == @lasts_at(moment)
+
   @start <= moment and (moment < @end or @end >= end_of_calendar)
 }
 
@@ -33,7 +43,13 @@ pub fn Stretch.between(start: Moment, end: Moment?) -> Stretch? {
   if end is some(last) and last <= start { none } else { Stretch { start, end } }
 }
 
+pub spec fn Stretch.covers(self, moment: Moment) -> Bool {
+  @start <= moment and if @end is some(last) { moment < last } else { true }
+}
+
 pub fn Stretch.has(self, moment: Moment) -> Bool {
+  claim result == @covers(moment)
+
   @start <= moment and not (@end is some(last) and last <= moment)
 }
 

@@ -203,6 +203,8 @@ fn breaches_of(row: Row, usable: [Rights]) -> List<Breach> {
     }
 
     invariant start == row.online.start or reason_at(start - 1us, row, usable) != current
+
+    // A breach is only added once its reason has changed, so none has to be joined to the next.
     invariant every breach in found { breach.row == row and is_longest_under(breach, usable) }
     invariant every moment: Moment {
       found.count(breach => breach.during.covers(moment))
@@ -242,11 +244,7 @@ fn edges_within(stretch: Stretch, usable: [Rights]) -> List<Moment> {
     }
   }
 
-  all = usable.flat_map(each => each.edges())
-  within = all.filter(edge => stretch.has(edge)).sorted()
-  prove every each in usable {
-    every edge in each.edges() { all.has(edge) }
-  }
+  within = usable.flat_map(each => each.edges()).filter(edge => stretch.has(edge)).sorted()
 
   prove every each in usable {
     every edge in each.edges() {

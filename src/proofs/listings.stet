@@ -40,12 +40,6 @@ spec fn is_longest_under(breach: Breach, usable: [Rights]) -> Bool {
 proof fn is_longest_in_ledger(breach: Breach, usable: [Rights], ledger: Ledger) {
   require are_usable(usable, ledger, breach.row), is_longest_under(breach, usable)
   claim is_longest(breach, ledger)
-
-  spec row = breach.row
-  prove every moment: Moment {
-    has_reason(ledger, row, moment, breach.reason)
-      == (row.online.covers(moment) and reason_at(moment, row, usable) == breach.reason)
-  }
 }
 
 // `found` is what `breaches_of` returns for `listed`.

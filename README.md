@@ -2,7 +2,8 @@
 
 A library that folds a broadcaster's transmission log into the runs left under each program license,
 and a small command that drives it. It joins programs that were split by breaking news, recognizes
-simulcasts and free repeats, tracks streaming periods, and tests a proposed schedule for breaches.
+simulcasts and free repeats, tracks streaming periods, and tests a proposed schedule or the streaming
+service's listing for breaches.
 
 ## The command
 Build it with `stet build`, and then try the files in example/:
@@ -11,6 +12,7 @@ Build it with `stet build`, and then try the files in example/:
     tmp/main log example/contracts.json example/log.csv
     tmp/main streaming example/contracts.json example/log.csv
     tmp/main check example/contracts.json example/log.csv example/schedule.csv
+    tmp/main online example/contracts.json example/log.csv example/online.csv
 
 `left` lists the runs left for each episode, and then anything that was unlicensed. Unused runs show
 as lapsed once their license has ended. `log` says how each transmission was counted, `streaming`
@@ -21,11 +23,11 @@ lists the streaming periods, and `check` lists a schedule's breaches:
     example/schedule.csv:3  2027-06-23 14:00  TV2      Jäätie  1        no runs left
     example/schedule.csv:5  2027-06-30 23:30  TV1      Jäätie  3        outside the license's dates
 
-It exits with 1 if `left` or `log` finds something unlicensed or `check` finds a breach, with 2 for
-bad input, and with 3 if the output couldn't be written.
+It exits with 1 if `left` or `log` finds something unlicensed or `check` or `online` finds a breach,
+with 2 for bad input, and with 3 if the output couldn't be written.
 
 ## The files
-Both kinds are UTF-8. Names match whatever their case, but episode `01` isn't episode `1`.
+All are UTF-8. Names match whatever their case, but episode `01` isn't episode `1`.
 
 **Contracts** are a JSON list. The first five rows here are required.
 
@@ -50,6 +52,48 @@ Either may also have a column `license`, which holds a license's id or nothing.
 
 A likely double entry is refused: a license that has an episode twice, or a channel that has the same
 episode twice at once. So a schedule mustn't repeat rows of the log.
+
+**A listing** is CSV too, and is read in the same way. The columns are `series`, `episode`, `opens` and
+`closes`, and optionally `license`. A row has the episode online from `opens` up to, but not including,
+`closes`, which is empty if it's never taken down. Rows may overlap, and each is judged by itself.
+
+## What's online
+`online` compares the streaming service's listing with the streaming periods. This is
+example/online.csv:
+
+    series,episode,opens,closes
+    Jäätie,1,2027-01-04 21:00,2027-02-05 14:00
+    Jäätie,2,2027-01-11 06:00,2027-02-15 00:00
+    Jäätie,2,2027-06-27 21:00,
+
+Its first row passes. The second goes up early and stays too long, and the third has no window:
+
+    4 breaches:
+    row                   series  episode  from              until             reason
+    example/online.csv:3  Jäätie  2        2027-01-11 06:00  2027-01-11 21:00  not aired yet
+    example/online.csv:3  Jäätie  2        2027-02-10 21:00  2027-02-15 00:00  window has closed
+    example/online.csv:4  Jäätie  2        2027-06-27 21:00  2027-07-01 00:00  window has closed
+    example/online.csv:4  Jäätie  2        2027-07-01 00:00  no end            outside the license's dates
+
+A row may use every license that has its episode, or only the one that it names. A moment is allowed
+if it's in a streaming period under such a license. So one license can take over from another, but a
+renewal needs an airing of its own. Any other moment gets the first of these reasons that fits:
+
+| Reason | Of the licenses that the row may use |
+|-|-|
+| `window has closed` | One is within its dates, has streaming terms, and has a run of the episode that has started |
+| `not aired yet` | One is within its dates and has streaming terms |
+| `no streaming rights` | One is within its dates |
+| `outside the license's dates` | There is one |
+| `no license has this episode` | There is none. For a row that names one, it's `no license of that name has this episode` |
+
+A breach is a longest stretch of one row with the same reason. They're sorted by `from`, and then by
+line. Here a license whose last day is 9999-12-31 never ends.
+
+To plan ahead, give `online` or `streaming` the option `--schedule SCHEDULE`. They then go by the
+periods that there would be once it had aired. With `--schedule example/schedule.csv`, the showing on
+27 June opens a window, and the third breach above is gone. A scheduled row that would be unlicensed
+opens nothing, and only `check` reports it.
 
 ## Which license pays
 A row that names no license goes to one that makes it free, or else spends a run of the one that ends
@@ -93,7 +137,9 @@ isn't that part's rest, though a later row may be.
 ## The library
 The modules in src/, apart from main.stet, use no files and no clock. Start from `ledgers.fold`, and
 pass its result to `entries.list` or its accounts to `streaming.periods`. `schedules.check` tests a
-schedule. Licenses and transmissions are plain records, which you can build or read from text.
+schedule. `listings.check` tests a listing against a ledger, which may be the one that
+`schedules.check` returns. Licenses, transmissions and a listing's rows are plain records, which you
+can build or read from text, the last by `log_files.parse_listing`.
 A transmission names its license in the field `license`, which is none by default.
 
 ```stet
@@ -112,6 +158,8 @@ fn print_runs_left(contracts_json: Str, log_csv: Str) {
 
 A log of 224,000 rows for 20,000 episodes takes one or two seconds and up to 460 MB. The time for one
 episode grows with the square of its runs: 5,000 take half a second, and 30,000 take 20 seconds.
+With a listing of 64,000 rows, `online` takes less time than `check`, or with `--schedule` about a third
+more.
 
 ## What's proved
 These hold for any licenses and transmissions, given as records. They say nothing of a call that
@@ -147,6 +195,15 @@ panics or runs out of memory.
   The moment at which a window's days run out is only tested.
 - A schedule's breaches are exactly the transmissions that would be unlicensed once it had aired, and
   weren't before. If it has none, each of its transmissions is in a run.
+- Each moment of a listing's row is either in a streaming period that the row may use, or in exactly
+  one of its breaches, and never both. No breach reaches outside its row.
+- A breach's reason is the first that fits each of its moments, and isn't that of the row's moment
+  before or after it. Breaches are in the order that they start. How ties go is only tested.
+- Nothing passes as online unless a license that the row may use has a run of the episode that has
+  started, and that license hasn't ended.
+- The ledger that `schedules.check` returns is the one for the log with the schedule's rows added at
+  its end, so a listing gets the same answer from both. That it still does with those rows on other
+  lines of the log's file is only tested.
 
 The proofs start after the files are read, and stop before the reports are printed. They take a
 license's start and end as given, and call two names the same if their keys are.
@@ -156,16 +213,19 @@ Against a slow model, on generated contracts, logs and schedules, both as record
 and without named licenses, and with many around a clock change: which license and run is chosen, the
 role and run number that each entry shows, the reasons given, reading each clause, the moments at
 which a license and a streaming window end, lapsing runs, and that a schedule which passed is still
-licensed when its rows are in the log. The model has its own Finnish clock, which the calendar is
-compared with for every hour of 2027.
+licensed when its rows are in the log. So are a listing's breaches and their order, with a schedule and
+with its rows in the log. The model has its own Finnish clock, which the calendar is compared with for
+every hour of 2027.
 
 Against logs that are built to be one showing on several channels: that they cost what the contract
 says, however the program is split and the channels are named, and that a channel joins a resumed part
 whichever licenses the other parts name. Against logs whose showings were booked under overlapping
 licenses: that each is paid for and streamed under the one that it names.
 
-By examples: other years, refusing bad files, matching names, what a refusal says, the printed
-reports, the exit codes and the default for `--today`.
+By examples: other years, that 9999-12-31 is the last day which means no end, refusing bad files,
+matching names, what a refusal says, the printed reports, the exit codes, `--schedule` and the default
+for `--today`.
 
 ## What's checked at run time
-That a period ends after it starts, and that a contract has episodes, channels and its days in order.
+That a period, a listing's row or a breach ends after it starts, and that a contract has episodes,
+channels and its days in order.

@@ -1,10 +1,10 @@
 # Notes
 
 ## Open questions
-The ticket for `online` is silent on this. It has the answer that the program gives today.
-- **Does a streaming window that would outlast the year 9999 ever close, under a license that never
-  ends?** Not for `online`, so a contract can grant streaming for good with a huge number of `days`.
-  `streaming` shows such a period as closing at `9999-12-31 24:00`.
+- **May `take_down_hours` run past the license's end?** Not today. Their ticket has every period close
+  that many hours later, but SPEC.md and rule 6 say that streaming never continues past the license's
+  end, and the ticket doesn't lift that. So the hours stop there, and an episode that the nightly job
+  takes down at 04:00 after the license's last day is in breach from midnight.
 
 ## Rules that must always hold
 1. Every transmission belongs to exactly one run, or is reported as unlicensed.
@@ -16,7 +16,7 @@ The ticket for `online` is silent on this. It has the answer that the program gi
 5. No run is spent on a transmission that could be free, and nothing is called unlicensed while
    there's room for it: under its own license if it names one, and under any license if it doesn't.
    That's judged by what has been counted so far.
-6. Streaming never continues past the license's end.
+6. Streaming never continues past the license's end, even for `take_down_hours`.
 7. A schedule that passes the check makes nothing unlicensed when its rows go into the log, naming
    the same licenses.
 8. A transmission that names a license is in a run of that license, or is reported as unlicensed. It
@@ -26,6 +26,10 @@ The ticket for `online` is silent on this. It has the answer that the program gi
 10. Nothing passes as online before it has aired under a license that the row may use, or once all of
     those have ended.
 11. A listing gets the same answer with a schedule as it gets once that schedule's rows are in the log.
+12. A contract without `take_down_hours`, or with 0, gets the answers that its `days` alone give.
+13. `take_down_hours` never put an episode online earlier, and never change how a transmission is
+    counted.
+14. `streaming` and `online` agree on when a period closes.
 
 ## Other rules
 - A row that names a license is counted as if that were the only one with its episode, and the reason
@@ -65,6 +69,12 @@ The ticket for `online` is silent on this. It has the answer that the program gi
 - Transmissions that start at the same moment are counted in order of their channels' names.
 - Repeat windows and breaks are elapsed time, and include their last instant. Streaming days go by
   the Finnish clock, and close at the earlier moment if a clock change leaves doubt.
+- `take_down_hours` are elapsed time, from the moment at which a period's days run out. A period gets
+  its own contract's hours, once, and periods that then overlap or touch are joined. Under `"days": 0`
+  there's no period, so they give nothing.
+- Under a license that lasts until 9999-12-31, a window that would outlast the year 9999 never closes
+  for `online`, whether by its `days` or its `take_down_hours`. So a huge number of either grants
+  streaming for good. `streaming` shows such a period as closing at `9999-12-31 24:00`.
 - If several licenses miss a row that names none, the reason given is that of the nearest miss: no
   runs left, then the channel, then the dates.
 - Under `first_run`, each license has a premiere of its own, so a renewal opens a window again.

@@ -23,7 +23,7 @@ test "every clause is read" {
   source = with_clauses(
     `"runs": 3, "free_repeats": {"count": 2, "within_hours": 48}, "simulcast": "one_run", `
       + `"simulcast_within_minutes": 1, "resume_within_minutes": 90, `
-      + `"streaming": {"days": 30, "opened_by": "first_run"}`
+      + `"streaming": {"days": 30, "opened_by": "first_run", "take_down_hours": 12}`
   )
   expect parse(source)[0].terms == Terms {
     period: period(0h, 48h),
@@ -33,7 +33,7 @@ test "every clause is read" {
     simulcast: :one_run,
     simulcast_within: 1m,
     resume_within: 90m,
-    streaming: Streaming { days: 30, opened_by: :first_run },
+    streaming: Streaming { days: 30, opened_by: :first_run, take_down_hours: 12 },
   }
 }
 
@@ -45,6 +45,21 @@ test "a mistake is refused, and the message says where it is" {
     == `"[0]": has its last_day before its first_day`
   expect refusal(plain.replace(`["TV1"]`, "[]")) == `"[0].channels": can't be empty`
   expect refusal(plain.replace("Sorjonen", " ")) == `"[0].series": can't be blank`
+}
+
+fn with_streaming(fields: Str) -> Text { with_clauses("\"runs\": 2, \"streaming\": \{{fields}}") }
+
+test "take-down hours are 0 by default" {
+  expect parse(with_streaming(`"days": 30`))
+    == parse(with_streaming(`"days": 30, "take_down_hours": 0`))
+}
+
+test "take-down hours are refused as days are" {
+  value = each("-1", "1.5", `"12"`, "true", "null", "[12]", "99999999999999999999")
+  for_days = refusal(with_streaming("\"days\": {value}"))
+  expect for_days.contains("streaming.days")
+  expect refusal(with_streaming("\"days\": 30, \"take_down_hours\": {value}"))
+    == for_days.replace("days", "take_down_hours")
 }
 
 test "any two days are read or refused" (first: Date, last: Date) {

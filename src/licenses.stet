@@ -30,8 +30,9 @@ pub const default_simulcast_within = 5m
 // How long a break may last before the rest of the program is an airing of its own.
 pub const default_resume_within = 3h
 
-// An airing that opens a window may be streamed from its start, for this many days.
-pub data Streaming { days: Size, opened_by: Opener = :each_airing }
+// An airing that opens a window may be streamed from its start, for this many days. The hours for
+// taking it down follow those, as elapsed time. Neither goes past the license's end.
+pub data Streaming { days: Size, opened_by: Opener = :each_airing, take_down_hours: Size = 0 }
 
 // Only `each_airing` lets a free repeat open a streaming window.
 pub type Opener = each_airing | each_run | first_run

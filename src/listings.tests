@@ -87,3 +87,13 @@ test "a license that lasts until 9999-12-31 never ends, and nor does a window th
   expect judged([streamed("A", period(0h, last - 24h), for_good)], log, listed(10h, none))
     == [(stretch(last - 24h, none), :outside_dates)]
 }
+
+test "a huge number of take-down hours is like a huge number of days" {
+  last = calendar.parse_time("9999-12-31 24:00") - at(0h)
+  dates = period(0h, each(100h, last - 24h, last))
+  streaming = Streaming { days: 1, take_down_hours: each(99_999_999, 1 << 56) }
+  by_hours = license("A", Terms { ..plain_terms(), period: dates, streaming })
+  log = [sent("TV1", 10h)]
+  expect judged([by_hours], log, listed(0h, none))
+    == judged([streamed("A", dates, 9_999_999)], log, listed(0h, none))
+}

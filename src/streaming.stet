@@ -1,7 +1,7 @@
 // The periods in which an episode may be streamed.
 import ./accounts { Account }
 import ./calendar { Period }
-import ./licenses { Opener }
+import ./licenses { Opener, Streaming }
 
 pub spec fn is_open(periods: [Period], moment: Moment) -> Bool {
   any period in periods { period.start <= moment < period.end }
@@ -17,8 +17,15 @@ pub spec fn opens_window(opener: Opener, run: Int, airing: Int) -> Bool {
 }
 
 // The moment is within the days that follow `start`, whenever the license ends.
-pub spec fn is_in_window(moment: Moment, start: Moment, days: Size) -> Bool {
+pub spec fn is_in_days(moment: Moment, start: Moment, days: Size) -> Bool {
   start <= moment and not (calendar.days_after(start, days) is some(end) and end <= moment)
+}
+
+// The moment is within those days, or within the hours that follow them if there were any days.
+pub spec fn is_in_window(moment: Moment, start: Moment, terms: Streaming) -> Bool {
+  is_in_days(moment, start, terms.days)
+    or (calendar.days_after(start, terms.days) is some(end)
+      and start < end <= moment < end + terms.take_down_hours * 1h)
 }
 
 // Returns the periods in order, with windows that overlap or touch joined into one.
@@ -36,7 +43,7 @@ pub fn periods(account: Account) -> List<Period> {
       is_open(result, moment) == any r, run in account.runs {
         any a, airing in run.airings {
           opens_window(streaming.opened_by, r, a)
-            and is_in_window(moment, airing.transmissions[0].on_air.start, streaming.days)
+            and is_in_window(moment, airing.transmissions[0].on_air.start, streaming)
         }
       }
     }
@@ -60,7 +67,7 @@ pub fn periods(account: Account) -> List<Period> {
       and any run in account.runs { run.airings[0].transmissions[0].on_air.start <= start }
   }
 
-  join(windows_from(starts, terms.days, license_end))
+  join(windows_from(starts, terms, license_end))
 }
 
 // A resumed part or a second channel is part of its airing, and opens nothing by itself.
@@ -82,23 +89,26 @@ fn openings(account: Account, opener: Opener) -> List<Moment> {
   airings.map(airing => airing.first().on_air.start)
 }
 
-fn windows_from(starts: [Moment], days: Size, license_end: Moment) -> List<Period> {
+fn windows_from(starts: [Moment], terms: Streaming, license_end: Moment) -> List<Period> {
   claim every moment: Moment {
     is_open(result, moment)
-      == (moment < license_end and any start in starts { is_in_window(moment, start, days) })
+      == (moment < license_end and any start in starts { is_in_window(moment, start, terms) })
   }
 
-  starts.filter_map(start => window(start, days, license_end))
+  starts.filter_map(start => window(start, terms, license_end))
 }
 
-fn window(start: Moment, days: Size, license_end: Moment) -> Period? {
+// Each window gets the hours before it's joined. A period closes with the last of its windows, so
+// it gets them once.
+fn window(start: Moment, terms: Streaming, license_end: Moment) -> Period? {
   claim every moment: Moment {
     (result is some(period) and period.start <= moment < period.end)
-      == (moment < license_end and is_in_window(moment, start, days))
+      == (moment < license_end and is_in_window(moment, start, terms))
   }
 
-  end = match calendar.days_after(start, days) {
-    some(full) => min(full, license_end)
+  end = match calendar.days_after(start, terms.days) {
+    some(full) if full <= start => return none  // With no days, there's nothing to take down.
+    some(full) => min(full + terms.take_down_hours * 1h, license_end)
     none => license_end  // The window would outlast the calendar.
   }
 

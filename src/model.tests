@@ -31,6 +31,7 @@ data Deal {
   break_limit: Int?,
   streaming_days: Size?,
   opener: Opener,
+  take_down_hours: Size? = none,  // This is none if the contract leaves it to the default.
 }
 
 data Row {
@@ -191,7 +192,12 @@ fn streaming_end(deal: Deal, row: Row) -> Int {
   model_clock.minute_of(model_clock.reading(row.start) + (deal.streaming_days else 0) * day_minutes)
 }
 
-fn may_stream(deal: Deal, history: [Counted], episode: Int, minute: Int) -> Bool {
+fn take_down_end(deal: Deal, row: Row) -> Int {
+  streaming_end(deal, row) + (deal.take_down_hours else 0) * 60
+}
+
+// Whether the days alone allow it.
+fn is_in_period(deal: Deal, history: [Counted], episode: Int, minute: Int) -> Bool {
   minute < deal.end and history.any(past => {
     opens = match deal.opener {
       :each_airing => past.role is :new_run | :free_repeat
@@ -203,6 +209,18 @@ fn may_stream(deal: Deal, history: [Counted], episode: Int, minute: Int) -> Bool
       and past.deal == deal.id
       and past.row.episode == episode
       and past.row.start <= minute < streaming_end(deal, past.row)
+  })
+}
+
+// A period stays open for the take-down hours from when it would close, while the deal lasts.
+fn may_stream(deal: Deal, history: [Counted], episode: Int, minute: Int) -> Bool {
+  if is_in_period(deal, history, episode, minute) { return true }
+
+  minute < deal.end and history.any(past => {
+    closes = streaming_end(deal, past.row)
+    closes <= minute < take_down_end(deal, past.row)
+      and is_in_period(deal, history, episode, closes - 1)
+      and not is_in_period(deal, history, episode, closes)
   })
 }
 
@@ -235,7 +253,7 @@ fn eventful_minutes(case: Case) -> List<Int> {
   var minutes = case.rows.flat_map(row => [row.start, row.end])
   for deal in case.deals {
     minutes.extend([deal.start, deal.end])
-    minutes.append(case.rows.map(row => streaming_end(deal, row)))
+    minutes.append(case.rows.flat_map(row => [streaming_end(deal, row), take_down_end(deal, row)]))
   }
 
   Set.of(minutes).keys().sorted()
@@ -350,7 +368,31 @@ fn draw_case(seed: Int, source: Source, has_names: Bool = false) -> Case {
   }
 
   rows = draw_rows(edit rng, origin)
-  Case { rows: if has_names { draw_names(edit rng, rows, deals.size) } else { rows }, deals }
+  Case {
+    rows: if has_names { draw_names(edit rng, rows, deals.size) } else { rows },
+    deals: draw_take_down_hours(seed, deals),
+  }
+}
+
+fn draw_take_down_hours(seed: Int, deals: [Deal]) -> List<Deal> {
+  var rng = random.stream(seed, 3)
+  deals.map(deal => Deal {
+    ..deal,
+    take_down_hours: none_or_one_of(edit rng, [0, 1, 12, 30]).map(hours => Size(hours)),
+  })
+}
+
+// Its rows are a day or two apart, which leaves gaps between periods for take-down hours to close.
+fn draw_sparse_case(seed: Int, source: Source) -> Case {
+  case = draw_case(seed, source)
+  var rng = random.stream(seed, 4), rows = List<Row>()
+  for row in case.rows.first_items(8) {
+    gap = one_of(edit rng, [25, 26, 36, 37, 54]) * 60
+    start = rows.last().map(last => last.start + gap) else row.start
+    rows.push(Row { ..row, start, end: start + row.end - row.start })
+  }
+
+  Case { ..case, rows }
 }
 
 // Rows open and close as something else happens, or a minute to either side.
@@ -386,7 +428,11 @@ fn to_license(deal: Deal) -> License {
       simulcast_within: deal.simulcast_limit.map(limit => limit * 1m)
         else licenses.default_simulcast_within,
       resume_within: deal.break_limit.map(limit => limit * 1m) else licenses.default_resume_within,
-      streaming: deal.streaming_days.map(days => Streaming { days, opened_by: deal.opener }),
+      streaming: deal.streaming_days.map(days => Streaming {
+        days,
+        opened_by: deal.opener,
+        take_down_hours: deal.take_down_hours else 0,
+      }),
     },
   }
 }
@@ -423,7 +469,8 @@ fn contract_json(deal: Deal) -> Text {
   if deal.simulcast_limit is some(limit) { fields.push("\"simulcast_within_minutes\": {limit}") }
   if deal.break_limit is some(limit) { fields.push("\"resume_within_minutes\": {limit}") }
   if deal.streaming_days is some(days) {
-    fields.push("\"streaming\": \{\"days\": {days}, \"opened_by\": \"{deal.opener.name}\"}")
+    hours = deal.take_down_hours.map(count => ", \"take_down_hours\": {count}") else ""
+    fields.push("\"streaming\": \{\"days\": {days}, \"opened_by\": \"{deal.opener.name}\"{hours}}")
   }
 
   "\{{fields.join(", ")}}"
@@ -502,7 +549,8 @@ fn compare(case: Case, source: Source) -> List<Standing> {
     expect last_day.plus_days(1).map(day => account.runs_left_on(day)) == 0
 
     periods = streaming.periods(account)
-    for edge in rows.flat_map(row => [row.start, streaming_end(deal, row), deal.end]) {
+    edges = rows.flat_map(row => [row.start, streaming_end(deal, row), take_down_end(deal, row)])
+    for edge in edges + [deal.end] {
       for minute in [edge - 1, edge] {
         expect periods.any(period => period.start <= samples.at(minute * 1m) < period.end)
           == may_stream(deal, history, episode, minute)
@@ -578,6 +626,10 @@ test "the library agrees with the model" (seed: Int) {
   }
 }
 
+test "the library agrees with the model when airings are days apart" (seed: Int) {
+  for source in Source.all { _ = compare(draw_sparse_case(seed, source), source) }
+}
+
 test "a schedule's breaches agree with the model" (seed: Int) {
   for source in Source.all {
     for has_names in [false, true] { _ = compare_schedule(seed, source, has_names) }
@@ -646,4 +698,29 @@ test "the drawn files reach a license's last minute, and the hours in which the 
   }
 
   expect at_end > 10 and skipped > 10 and doubled > 10 and across > 10
+}
+
+test "the drawn take-down hours join periods, meet a license's end, and span a clock change" {
+  var joined = 0, cut = 0, across = 0
+  for seed in 0..8000 {
+    case = draw_sparse_case(seed, :files)
+    _ = compare(case, :files)
+    history = model(case.deals, case.rows).1
+    for past in history {
+      deal = case.deals[past.deal]
+      closes = streaming_end(deal, past.row)
+      taken_down = take_down_end(deal, past.row)
+      episode = past.row.episode
+      if not is_in_period(deal, history, episode, closes - 1) { continue }
+      if is_in_period(deal, history, episode, closes) { continue }
+
+      if is_in_period(deal, history, episode, taken_down) { joined += 1 }
+      if closes < deal.end < taken_down { cut += 1 }
+      if [summer_start, summer_end].any(change => closes < change < min(taken_down, deal.end)) {
+        across += 1
+      }
+    }
+  }
+
+  expect joined > 10 and cut > 10 and across > 10
 }

@@ -57,6 +57,16 @@ pub fn periods(account: Account) -> List<Period> {
     }
   }
 
+  // Take-down hours put nothing online earlier: a period opens only when the days alone allow it.
+  claim every period in result {
+    account.terms.streaming is some(streaming) and any r, run in account.runs {
+      any a, airing in run.airings {
+        opens_window(streaming.opened_by, r, a)
+          and is_in_days(period.start, airing.transmissions[0].on_air.start, streaming.days)
+      }
+    }
+  }
+
   claim every i in 1..result.size { result[i - 1].end < result[i].start }
 
   terms = account.terms.streaming else return []

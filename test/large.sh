@@ -90,6 +90,17 @@ expect_count 20000 '2028-05-01 10:00 +2031-01-01 00:00 +window has closed'
 expect_online_breaches contracts.json log.csv online.csv --schedule schedule.csv
 expect_count 20000 '2028-05-31 10:00 +2031-01-01 00:00 +window has closed'
 
+# Twelve hours for taking down move each period's close, and change nothing in the count.
+sed 's/"days": 30/&, "take_down_hours": 12/' contracts.json > hours.json
+"$PROGRAM" log contracts.json log.csv > counted
+"$PROGRAM" log hours.json log.csv | cmp - counted
+
+"$PROGRAM" streaming hours.json log.csv > out
+expect_count 60000 '^S[0-9].* 10:00 .* 08:00$'
+
+expect_online_breaches hours.json log.csv online.csv --schedule schedule.csv
+expect_count 20000 '2028-05-31 22:00 +2031-01-01 00:00 +window has closed'
+
 # Each series gets a second license that ends first, and every row names the original one.
 awk '/"id": "L/ { sooner = $0; sub(/"L/, "\"M", sooner); sub(/2030-12-31/, "2029-12-31", sooner)
   print sooner } 1' contracts.json > both.json

@@ -42,7 +42,13 @@ All are UTF-8. Names match whatever their case, but episode `01` isn't episode `
 | `simulcast` | `"one_run"` counts simultaneous channels as one. The default is `"per_channel"` |
 | `simulcast_within_minutes` | How far apart channels may start a program, or the rest of an interrupted one, and still be simultaneous. The default is 5 |
 | `resume_within_minutes` | The longest break after which an interrupted program is joined. The default is 180 |
-| `streaming` | `{"days": 30}` opens a window at the start of each airing. Add `"opened_by": "each_run"` to leave out free repeats, or `"first_run"` for only the premiere. By default there's no streaming |
+| `streaming` | `{"days": 30}` opens a window at the start of each airing. Add `"opened_by": "each_run"` to leave out free repeats, or `"first_run"` for only the premiere. Add `"take_down_hours": 12` to close each period 12 hours later. By default there's no streaming |
+
+`take_down_hours` allows time for taking an episode down, as in `{"days": 30, "take_down_hours": 12}`.
+It's a whole number, and 0 by default. The hours are elapsed time, even across a clock change. A period
+gets them once, and periods that then overlap or touch are joined. `streaming` shows the later closing
+time, and `online` goes by it. With `"days": 0` they give nothing. **They stop at the license's end,**
+since streaming never continues past it.
 
 **Logs and schedules** are CSV, with commas or semicolons, and rows in any order. The columns are
 `series`, `episode`, `channel`, `start`, `end` and `interrupted`, which a schedule may leave out. It's
@@ -140,7 +146,8 @@ pass its result to `entries.list` or its accounts to `streaming.periods`. `sched
 schedule. `listings.check` tests a listing against a ledger, which may be the one that
 `schedules.check` returns. Licenses, transmissions and a listing's rows are plain records, which you
 can build or read from text, the last by `log_files.parse_listing`.
-A transmission names its license in the field `license`, which is none by default.
+A transmission names its license in the field `license`, which is none by default. The hours
+for taking an episode down are `take_down_hours` in `licenses.Streaming`.
 
 ```stet
 import ./contract_files
@@ -190,9 +197,11 @@ panics or runs out of memory.
 - In the finished ledger, no license has room for anything that's unlicensed, and no run was spent on
   a transmission for which a run that began earlier still has a free place. That doesn't make the
   count the smallest possible, since the choice among licenses doesn't look ahead.
-- Streaming is open exactly during the windows of the airings that the contract names, up to the
-  license's end and never past it. It's never open before the episode has aired under that license.
-  The moment at which a window's days run out is only tested.
+- Streaming is open exactly during the windows of the airings that the contract names, each followed
+  by that contract's take-down hours, up to the license's end and never past it. It's never open before
+  the episode has aired under that license. Periods of one episode and license never overlap or touch,
+  and each opens at a moment that the days alone allow, so the hours put nothing online earlier. The
+  moment at which a window's days run out is only tested, and so is that 0 days give no window.
 - A schedule's breaches are exactly the transmissions that would be unlicensed once it had aired, and
   weren't before. If it has none, each of its transmissions is in a run.
 - Each moment of a listing's row is either in a streaming period that the row may use, or in exactly
@@ -212,19 +221,19 @@ license's start and end as given, and call two names the same if their keys are.
 Against a slow model, on generated contracts, logs and schedules, both as records and as files, with
 and without named licenses, and with many around a clock change: which license and run is chosen, the
 role and run number that each entry shows, the reasons given, reading each clause, the moments at
-which a license and a streaming window end, lapsing runs, and that a schedule which passed is still
-licensed when its rows are in the log. So are a listing's breaches and their order, with a schedule and
-with its rows in the log. The model has its own Finnish clock, which the calendar is compared with for
-every hour of 2027.
+which a license and a streaming window end, that take-down hours change no count, lapsing runs, and
+that a schedule which passed is still licensed when its rows are in the log. So are a listing's breaches
+and their order, with a schedule and with its rows in the log. The model has its own Finnish clock,
+which the calendar is compared with for every hour of 2027.
 
 Against logs that are built to be one showing on several channels: that they cost what the contract
 says, however the program is split and the channels are named, and that a channel joins a resumed part
 whichever licenses the other parts name. Against logs whose showings were booked under overlapping
 licenses: that each is paid for and streamed under the one that it names.
 
-By examples: other years, that 9999-12-31 is the last day which means no end, refusing bad files,
-matching names, what a refusal says, the printed reports, the exit codes, `--schedule` and the default
-for `--today`.
+By examples: other years, that 9999-12-31 is the last day which means no end, huge numbers of days or
+hours, refusing bad files, matching names, what a refusal says, the printed reports, the exit codes,
+`--schedule` and the default for `--today`.
 
 ## What's checked at run time
 That a period, a listing's row or a breach ends after it starts, and that a contract has episodes,

@@ -169,53 +169,70 @@ With a listing of 64,000 rows, `online` takes less time than `check`, or with `-
 more.
 
 ## What's proved
-These hold for any licenses and transmissions, given as records. They say nothing of a call that
-panics or runs out of memory.
-- `fold` and `check` refuse their input exactly when it has a double entry: a license that has an
-  episode twice, or a channel that has an episode twice at once.
-- Every transmission is in exactly one run or is listed as unlicensed, and none is made up.
-  `entries.list` has each of them once, and agrees on which are unlicensed.
-- A license has exactly one account for each of its episodes, with its terms, and there are no other
-  accounts. No episode uses more runs than its license bought, and everything in those runs is that
-  episode, within the dates and on a licensed channel.
+The proofs hold for any licenses, transmissions and listings. They start after the files are read, and
+stop before the reports are printed. They don't cover which spellings are the same name, or the
+moments at which a license starts and ends. They say nothing of a call that panics or runs out of memory.
+
+A *transmission* is one row of a log or a schedule. An *airing* is one showing, with its resumed parts
+and, under `one_run`, its simultaneous channels. A *run* is a paid airing and its free repeats.
+
+**Counting runs**
+- Once it's been read, input is refused exactly when it has a double entry: a license that has an episode
+  twice, or a channel that has an episode twice at once.
+- Every transmission is in exactly one run or is listed as unlicensed, and none is made up. The list
+  behind `log` has each of them once, and agrees on which are unlicensed.
+- Runs are counted once for each episode of each license, by that license's terms. No episode uses more
+  runs than its license bought. Everything in those runs is that episode, within the dates and on a
+  licensed channel.
 - A transmission that names a license is in no run of another, so it uses no other's repeat and opens
-  no other's streaming. Below, only that license covers it, has room for it or has it for free.
-- A run has no more free repeats than the contract gives, and each starts within the window of the
-  airing that opened the run, so a repeat never opens a window of its own.
-- Transmissions are joined into one airing only if they resume an interrupted part in time, or are
-  simultaneous under `one_run`. One that can be joined is, and uses neither a run nor a repeat.
-  Under `one_run`, so is a new channel that goes out along with the rest of an interrupted program.
-  Only airings that were counted before it, under a license that covers it, can be joined.
-- The rest of a cut-off part is the next row on its channel that names no other license. A later row
-  is taken for its rest too only if those before it came in time, but aren't under that license. That
-  the later row is always found is only tested.
-- Under `per_channel`, an airing never has two channels. Another channel that starts before a run's
-  first transmission has ended is never in that run, even as a free repeat. One that goes out along with
-  the rest of that transmission isn't counted as the run's free repeat either.
-- When a transmission is counted, it spends a run exactly if no license has it for free and one has
-  a run left for it. It's unlicensed exactly if no license has either.
-- In the finished ledger, no license has room for anything that's unlicensed, and no run was spent on
-  a transmission for which a run that began earlier still has a free place. That doesn't make the
-  count the smallest possible, since the choice among licenses doesn't look ahead.
-- Streaming is open exactly during the windows of the airings that the contract names, each followed
-  by that contract's take-down hours, up to the license's end and never past it. It's never open before
-  the episode has aired under that license. Periods of one episode and license never overlap or touch,
-  and each opens at a moment that the days alone allow, so the hours put nothing online earlier. The
-  moment at which a window's days run out is only tested, and so is that 0 days give no window.
+  no other's streaming. For such a transmission, the rules below look only at the license that it names.
+- A run has no more free repeats than the contract gives. Each starts within the repeat window of the
+  paid airing, so a repeat never opens a repeat window of its own.
+- A transmission is judged by those counted before it. It's free if some license makes it free.
+  Otherwise it spends a run if a license that covers it has one left, and is unlicensed if none has.
+- When all is counted, no license has room for anything that's unlicensed. No run was spent on a
+  transmission that an earlier run could still take for free.
+
+Which license pays, and the reason given for an unlicensed row, are only tested. The count isn't always
+the smallest possible: see "Which license pays".
+
+**Breaks and simulcasts**
+- A transmission is joined to an airing only if it resumes a cut-off part in time, or is a simulcast
+  under `one_run`. A simulcast is a new channel that goes out along with the airing's start, or with the
+  rest of a cut-off part. Whatever can be joined is, and uses neither a run nor a repeat.
+- The rest of a cut-off part is the episode's next row on that channel that names no other license. A
+  later row is taken for the rest too only if those before it came in time, but weren't counted under the
+  part's license. That such a later row is always found is only tested.
+- Under `per_channel`, an airing never has two channels. Another channel is never in a run if it starts
+  before that run's first row has ended. Nor is it that run's free repeat if it goes out along with the
+  rest of the paid airing.
+
+To *go out along with* a part, a channel has to start within `simulcast_within_minutes` of it. Being on
+at the same time isn't enough. So the proofs keep a delayed channel from being a run's free repeat only
+until the first row ends. If that row was cut off, a channel that starts during the break or the rest
+can be free (REVIEWS.md, bug 1).
+
+**Streaming**
+- Streaming is open exactly during the windows of the airings that `opened_by` names, each followed by
+  its contract's take-down hours, up to the license's end and never past it. The moment at which a
+  window's days run out is only tested, and so is that 0 days give no window.
+- It's never open before the episode has aired under that license, and take-down hours never make a
+  period open earlier.
+- Periods of one episode and license never overlap or touch.
+
+**Schedules**
 - A schedule's breaches are exactly the transmissions that would be unlicensed once it had aired, and
   weren't before. If it has none, each of its transmissions is in a run.
+- A schedule is counted just as if its rows were added to the end of the log, so a listing gets the same
+  answer either way. That it still does with those rows elsewhere in the log's file is only tested.
+
+**Listings**
 - Each moment of a listing's row is either in a streaming period that the row may use, or in exactly
   one of its breaches, and never both. No breach reaches outside its row.
-- A breach's reason is the first that fits each of its moments, and isn't that of the row's moment
-  before or after it. Breaches are in the order that they start. How ties go is only tested.
-- Nothing passes as online unless a license that the row may use has a run of the episode that has
-  started, and that license hasn't ended.
-- The ledger that `schedules.check` returns is the one for the log with the schedule's rows added at
-  its end, so a listing gets the same answer from both. That it still does with those rows on other
-  lines of the log's file is only tested.
-
-The proofs start after the files are read, and stop before the reports are printed. They take a
-license's start and end as given, and call two names the same if their keys are.
+- A breach's reason is the first that fits, and the breach covers the whole stretch of its row that has
+  that reason. Breaches are in the order that they start. How ties go is only tested.
+- Nothing passes as online unless the episode has begun to air under a license that the row may use,
+  and that license hasn't ended.
 
 ## What's only tested
 Against a slow model, on generated contracts, logs and schedules, both as records and as files, with

@@ -86,3 +86,55 @@ They can cost a run, or report a breach that the contract might not call one:
 One episode with very many rows is slower than README.md's "5,000 [runs] take half a second" suggests.
 5,000 runs on one channel took 0.3 s, but on 20 channels at once they took 73 s. 1,000 runs with about
 29 free repeats each took 12 s, and one run with 30,000 took 16 s. I doubt that a desk has such a log.
+
+## 2027-01-07, a second review, at 2b6e2c4
+The code is as above, so those bugs and gaps stand. I looked where that review didn't.
+- The library, from another project, which led to bug 4. From inside a copy of this one, README.md's
+  example runs, and generated terms, moments and texts caused no panic.
+- 30,000 generated logs of one episode, with up to three licenses, each changed in one way at a time.
+  Dropping the unlicensed rows or the unused licenses changed no count. More generous terms, other
+  channel names and naming each row's payer sometimes did. Those that I read follow NOTES.md's rules.
+- Ties among 1,000 licenses and among 20,000 breaches keep their stated order. Times around the clock
+  changes of 1922 to 2109 agree with another calendar.
+- Odd headings, line endings, encodings, invisible characters and options. 200,000 episodes, 200 channels,
+  1,000 licenses of one episode and a program in 5,000 parts each took under a second.
+
+I found no new bug in how runs, streaming periods or breaches are worked out.
+
+### Bugs
+**4. Another project can't add or import the library.** With this repository in the folder `lib`:
+
+    stet new caller tool
+    cd caller
+    stet add ../lib desk/runs
+    stet add ../lib/src desk/ledgers
+
+- Right: one of them adds it, and the caller can run README.md's `print_runs_left`. SPEC.md asks for
+  "a library, with a small command that drives it", and the tickets speak of its users.
+- Seen: both fail. The first says ``The source has no `runs.stet` ``, and the second ``None of the source's
+  modules is marked `pub module`, so nothing in it could be imported``. An import by path, such as
+  `import ../../lib/src/ledgers`, is refused with `outside-package`.
+- It does work to copy the files of src/ into the caller by hand, which README.md doesn't mention. The
+  command isn't affected.
+
+### For the owner to decide
+These can hide a breach or charge the wrong license, with no warning:
+- Given `--schedule` twice, `online` and `streaming` ignore the first file. Say that there's one run, which
+  feb.csv uses, and that apr.csv shows the episode again. With `--schedule feb.csv --schedule apr.csv`, a
+  listing for April gets `no breaches`. With both rows in one file, it gets `window has closed`.
+- A heading `license` that ends in a no-break space is ignored, so a row that names B spends A's run. It
+  looks the same as one that ends in a plain space, which works.
+
+These can cost a run, or report a breach that the contract might not call one:
+- The license that ends first pays even if it has no streaming terms. If A has none and B has 30 days, an
+  airing that both cover opens no window, and `online` says `not aired yet` of an episode that has aired.
+  Naming B in the log cures it, but README.md suggests that only for `no runs left`.
+- A longer repeat window can cause a breach, as a repeat is always taken if it's free. Take two runs with two
+  free repeats each, under `per_channel`. TV1 shows the episode on Monday at 21:00 and Wednesday at 14:00,
+  and TV1 and TV2 both do on Wednesday at 22:00. That passes with `within_hours` 24. With 48, TV2 has
+  `no runs left`. There's only one license, so no naming cures it.
+- Under `one_run` with `simulcast_within_minutes` 60, a channel that's an hour behind is a simulcast for a
+  70-minute episode, but needs a run or a repeat for a 50-minute one. NOTES.md says that they have to
+  overlap, but README.md's table doesn't.
+- A no-break space inside a series' name makes it another series. The row gets `no license has this
+  episode`, under a name that looks the same as the licensed one, and its run still shows as left.

@@ -1,10 +1,7 @@
 # Notes
 
 ## Open questions
-- **May `take_down_hours` run past the license's end?** Not today. Their ticket has every period close
-  that many hours later, but SPEC.md and rule 6 say that streaming never continues past the license's
-  end, and the ticket doesn't lift that. So the hours stop there, and an episode that the nightly job
-  takes down at 04:00 after the license's last day is in breach from midnight.
+None.
 
 ## Rules that must always hold
 1. Every transmission belongs to exactly one run, or is reported as unlicensed.

@@ -1,0 +1,74 @@
+// A channel is still on during a break from which it resumes, and until its last resumed part ends.
+import ./entries { Standing }
+import ./ledgers
+import ./licenses { FreeRepeats, License, Simulcast, Terms }
+import ./samples { cut_off, license, name, plain_terms, sent, under }
+import ./transmissions { Role, Transmission }
+
+fn terms_of(simulcast: Simulcast) -> Terms {
+  Terms { ..plain_terms(), free_repeats: FreeRepeats { count: 1, window: 48h }, simulcast }
+}
+
+fn standing_of(wanted: Transmission, others: [Transmission], licenses: [License]) -> Standing {
+  entries.list(ledgers.fold(licenses, others + [wanted]))
+      .first_where(entry => entry.transmission == wanted)?.standing
+    else panic("it's in the log")
+}
+
+// There's one license, which has two runs with a free repeat each.
+fn role_of(wanted: Transmission, others: [Transmission], simulcast: Simulcast) -> Role? {
+  standing = standing_of(wanted, others, [license("A", terms_of(simulcast))])
+  if standing is :in_run(_, _, role) { role } else { none }
+}
+
+test "a repeat is free only from the end of the last resumed part" {
+  simulcast = each(Simulcast.all)
+  parts = [cut_off("TV1", 0m), cut_off("TV1", 40m), sent("TV1", 90m, 30m)]
+  for start in [20m, 22m, 50m, 60m, 70m, 120m - 1s] {
+    expect role_of(sent("TV2", start), parts, simulcast) == :new_run
+  }
+
+  expect role_of(sent("TV2", 120m), parts, simulcast) == :free_repeat
+}
+
+test "a channel that starts within the simulcast limit and during a break is simultaneous" {
+  parts = [cut_off("TV1", 0m, 2m), sent("TV1", 15m)]
+
+  // The last two are along with the rest, but are over before it starts.
+  second = each(sent("TV2", 2m), sent("TV2", 5m), sent("TV2", 10m, 2m), cut_off("TV2", 14m, 1m))
+  expect role_of(second, parts, :one_run) == :simulcast
+  expect role_of(second, parts, :per_channel) == :new_run
+}
+
+test "a part that never resumes ends where it was cut off" {
+  simulcast = each(Simulcast.all)
+
+  // What follows is too late, outside the dates, another license's, or on another channel.
+  (start, next) = each(
+    (0h, sent("TV1", 3h + 2m + 1s)),
+    (999h, sent("TV1", 999h + 30m)),
+    (0h, under("B", sent("TV1", 30m))),
+    (0h, sent("Teema", 30m)),
+  )
+  others = [cut_off("TV1", start, 2m), next]
+  expect role_of(sent("TV2", start + 2m, 10m), others, simulcast) == :free_repeat
+}
+
+test "a break on another channel of the paid airing, or in a repeat, holds no repeat back" {
+  simulcast = [sent("TV1", 0m), cut_off("TV2", 1m), sent("TV2", 2h)]
+  expect role_of(sent("TV1", 1h, 10m), simulcast, :one_run) == :free_repeat
+
+  terms = Terms { ..terms_of(:per_channel), free_repeats: FreeRepeats { count: 2, window: 48h } }
+  repeated = [sent("TV1", 0m), cut_off("TV1", 5h), sent("TV1", 7h)]
+  expect standing_of(sent("TV2", 6h), repeated, [license("A", terms)])
+    == :in_run(name("A"), 1, :free_repeat)
+}
+
+test "a part whose rest went to another license is still on only if a later row resumes it" {
+  licenses = ["A", "B"].map(id => license(id, terms_of(each(Simulcast.all))))
+  parts = [under("A", cut_off("TV1", 0m)), under("B", cut_off("TV1", 30m)), sent("TV1", 1h)]
+  delayed = under("B", sent("TV2", 90m))
+  expect standing_of(delayed, parts, licenses) == :in_run(name("B"), 1, :free_repeat)
+  expect standing_of(delayed, parts + [sent("TV1", 3h)], licenses)
+    == :in_run(name("B"), 2, :new_run)
+}

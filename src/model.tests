@@ -82,23 +82,17 @@ fn is_same_slot(a: Row, b: Row) -> Bool {
   a.series == b.series and a.episode == b.episode and a.channel == b.channel
 }
 
-fn is_along_with(deal: Deal, airing: [Counted], part: Row, row: Row) -> Bool {
-  is_on = row.start < part.end or airing.any(past => past.row.start < row.start < past.row.end)
-  (row.start - part.start).abs() <= (deal.simulcast_limit else 5) and part.start < row.end and is_on
+// One of these parts is on as the row starts, or is in a break from which it resumes.
+fn is_still_on(deal: Deal, rows: [Row], history: [Counted], parts: [Counted], row: Row) -> Bool {
+  parts.any(past => {
+    is_waiting = rests_of(deal, rows, history, past.row).any(rest => row.start <= rest.start)
+    past.row.start < row.start and (row.start < past.row.end or is_waiting)
+  })
 }
 
-fn is_along_with_rest(
-  deal: Deal,
-  rows: [Row],
-  history: [Counted],
-  airing: [Counted],
-  row: Row,
-) -> Bool {
-  airing.any(
-    past => past.row.start < row.start
-      and rests_of(deal, rows, history, past.row)
-        .any(rest => is_along_with(deal, airing, rest, row))
-  )
+fn is_along_with(deal: Deal, part: Row, row: Row, is_under_way: Bool) -> Bool {
+  (row.start - part.start).abs() <= (deal.simulcast_limit else 5)
+    and (row.start < part.end or is_under_way)
 }
 
 // Returns every way in which one deal could cover a row.
@@ -117,14 +111,21 @@ fn offers(deal: Deal, rows: [Row], history: [Counted], row: Row) -> List<Counted
     }
 
     if past.row != past.lead { continue }
-    is_with_rest = is_along_with_rest(deal, rows, history, airing, row)
-    is_together = is_with_rest or is_along_with(deal, airing, past.lead, row)
+    is_under_way = is_still_on(deal, rows, history, airing, row)
+    is_with_rest = airing
+      .filter(part => part.row.start < row.start)
+      .flat_map(part => rests_of(deal, rows, history, part.row))
+      .any(rest => is_along_with(deal, rest, row, is_under_way))
+    is_together = is_with_rest or is_along_with(deal, past.lead, row, is_under_way)
     if deal.is_one_run and is_together and on_channel.is_empty() {
       found.push(Counted { ..past, row, role: :simulcast })
     }
 
     repeats = mine.count(other => other.run == past.run and other.role is :free_repeat)
-    is_in_window = past.row.end <= row.start <= past.row.start + deal.window
+    on_first_channel = airing.filter(part => part.row.channel == past.lead.channel)
+    is_over =
+      past.row.end <= row.start and not is_still_on(deal, rows, history, on_first_channel, row)
+    is_in_window = is_over and row.start <= past.row.start + deal.window
     is_charged = is_with_rest and not deal.is_one_run
     if past.role is :new_run and is_in_window and repeats < deal.repeats and not is_charged {
       found.push(Counted { ..past, row, lead: row, role: :free_repeat })

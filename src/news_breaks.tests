@@ -1,4 +1,5 @@
 // A channel is still on during a break from which it resumes, and until its last resumed part ends.
+import random { Rng }
 import ./entries { Standing }
 import ./ledgers
 import ./licenses { FreeRepeats, License, Simulcast, Terms }
@@ -71,4 +72,65 @@ test "a part whose rest went to another license is still on only if a later row 
   expect standing_of(delayed, parts, licenses) == :in_run(name("B"), 1, :free_repeat)
   expect standing_of(delayed, parts + [sent("TV1", 3h)], licenses)
     == :in_run(name("B"), 2, :new_run)
+}
+
+// One program on TV1, in up to five parts. The last may be cut off too, and never resume.
+fn draw_program(edit rng: Rng) -> List<Transmission> {
+  var parts = List<Transmission>(), start = 0m
+  for is_cut in List.filled(Size(rng.below(5)), true) + [rng.chance(0.3)] {
+    length = [1m, 3m, 20m][rng.below(3)]
+    parts.push(Transmission { ..sent("TV1", start, length), is_interrupted: is_cut })
+    start += length + [0m, 2m, 25m, 3h][rng.below(4)]
+  }
+
+  parts
+}
+
+test "however a program is split, another channel counts by whether it's over" (seed: Int) {
+  var rng = random.new(seed)
+  parts = draw_program(edit rng)
+  starts = parts.map(part => part.on_air.start - samples.at(0h))
+  ends = parts.map(part => part.on_air.end - samples.at(0h))
+  for edge in starts + ends {
+    start = max(edge + rng.between(-7, 7) * 1m, 0m)
+    second = sent("TV2", start, [1m, 1h][rng.below(2)])
+    is_over = ends.all(end => end <= start)
+    is_along = starts.any(other => (start - other).abs() <= 5m)
+    expect role_of(second, parts, :per_channel) == if is_over { :free_repeat } else { :new_run }
+    expect role_of(second, parts, :one_run)
+      == if is_over { :free_repeat } else if is_along { :simulcast } else { :new_run }
+  }
+}
+
+// Two channels show parts, some under a named license, so several may wait for the same rest.
+fn draw_tangle(edit rng: Rng) -> List<Transmission> {
+  var log = List<Transmission>()
+  for channel in ["TV1", "TV2"] {
+    var start = rng.below(12) * 5m
+    for _ in 0..rng.below(9) {
+      part = Transmission { ..sent(channel, start, 10m), is_interrupted: rng.chance(0.7) }
+      log.push(if rng.chance(0.5) { under("{rng.below(3)}", part) } else { part })
+      start += 10m + rng.below(6) * 5m
+    }
+  }
+
+  log
+}
+
+test "no repeat starts before its run's first channel has finished the paid airing" (seed: Int) {
+  var rng = random.new(seed)
+  licenses = List.filled_by(3, id => license("{id}", Terms {
+    ..terms_of(Simulcast.all[rng.below(2)]),
+    period: samples.period(0h, rng.between(2, 6) * 1h),
+    resume_within: [15m, 1h, 3h][rng.below(3)],
+  }))
+
+  for account in ledgers.fold(licenses, draw_tangle(edit rng)).all_accounts() {
+    for run in account.runs {
+      paid = run.airings[0].transmissions.filter(part => part.channel.is_same(run.first().channel))
+      for repeated in run.airings[1..].flat_map(airing => airing.transmissions) {
+        expect paid.all(part => part.on_air.end <= repeated.on_air.start)
+      }
+    }
+  }
 }

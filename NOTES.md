@@ -1,7 +1,10 @@
 # Notes
 
 ## Open questions
-None.
+- **Is a channel on during a break whose rest then goes to another license?** It takes two licenses with
+  cut-off parts on one channel, and a rest that names neither. The part that loses may never resume, so it
+  should end where it was cut off. But which one loses can depend on what's counted during the break. So
+  both are taken to be on up to that row's start, which keeps rule 15. Naming the rest's license settles it.
 
 ## Rules that must always hold
 1. Every transmission belongs to exactly one run, or is reported as unlicensed.
@@ -27,6 +30,8 @@ None.
 13. `take_down_hours` never put an episode online earlier, and never change how a transmission is
     counted.
 14. `streaming` and `online` agree on when a period closes.
+15. Nothing is a run's free repeat if it starts before that run's first channel has finished the paid
+    airing, however many breaks that has.
 
 ## Other rules
 - A row that names a license is counted as if that were the only one with its episode, and the reason
@@ -44,10 +49,12 @@ None.
   run, or is unlicensed.
 - A channel that starts along with a resumed part is taken to show the same thing. The exception is a
   channel that has already been in that airing and can't resume it, which counts as a repeat or a run.
-- A delayed channel, such as one an hour behind, is a free repeat only if the run's first transmission
-  has ended. Otherwise it costs a run, even under `one_run`, unless `simulcast_within_minutes` covers
-  the delay. If a simulcast's channels start together and end apart, the first transmission is that of
-  the channel whose name comes first.
+- A channel is still on during a break from which it resumes, and until its last resumed part ends. A
+  part that never resumes ends where it was cut off, as does one whose rest is outside the license's dates.
+- A delayed channel, such as one an hour behind, is a free repeat only if the run's first channel is no
+  longer on with the paid airing. Otherwise it costs a run, even under `one_run`, unless
+  `simulcast_within_minutes` covers the delay. If a simulcast's channels start together and end apart,
+  the first channel is the one whose name comes first.
 - All of a transmission has to be within one license's dates, even if a renewal starts at the midnight
   that it crosses. A program that resumes after that midnight spends a run of the renewal too.
 - The repeat window starts at the start of the run's first transmission.
@@ -55,12 +62,12 @@ None.
 - Each part of an interrupted program is checked against the dates by itself. A program that never
   resumes still uses its run or repeat, and opens its streaming window.
 - An unlicensed transmission uses no run and opens no window. What follows it is judged by itself.
-- A repeat isn't free if it starts before the run's first transmission has ended, or under
-  `per_channel` along with a resumed part of it. It may be on any licensed channel, and goes to the
-  earliest run that has room for it.
+- A repeat may be free from the moment at which the run's first channel has finished the paid airing,
+  though under `per_channel` not along with a row that's taken for its rest. It may be on any licensed
+  channel, and goes to the earliest run that has room for it.
 - A simulcast starts within the contract's limit of the airing's first transmission, or of a resumed
-  part, which it may also precede. It has to overlap that part, or start while another of the
-  airing's channels is on. The limit isn't counted again from a channel that joined late.
+  part, which it may also precede. It has to start while one of the airing's channels is still on,
+  if only in a break. The limit isn't counted again from a channel that joined late.
 - A simulcast of a free repeat is one repeat under `one_run`, and one for each channel under
   `per_channel`.
 - Transmissions that start at the same moment are counted in order of their channels' names.

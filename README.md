@@ -137,6 +137,7 @@ isn't that part's rest, though a later row may be.
 - **A program that news moves to another channel isn't joined.** The second channel is counted as a
   showing of its own.
 - **A delayed channel costs a run** if it starts after the simulcast limit, while the first is still on.
+  A channel is still on during a break from which it resumes, and until its last resumed part ends.
 - **A transmission across a renewal's midnight is unlicensed,** since all of it has to be within one
   license's dates.
 
@@ -208,9 +209,7 @@ the smallest possible: see "Which license pays".
   rest of the paid airing.
 
 To *go out along with* a part, a channel has to start within `simulcast_within_minutes` of it. Being on
-at the same time isn't enough. So the proofs keep a delayed channel from being a run's free repeat only
-until the first row ends. If that row was cut off, a channel that starts during the break or the rest
-can be free (REVIEWS.md, bug 1).
+at the same time isn't enough. A channel is still on during a break for which such a rest has been found.
 
 **Streaming**
 - Streaming is open exactly during the windows of the airings that `opened_by` names, each followed by

@@ -56,30 +56,39 @@ pub spec fn Airing.can_resume(self, next: Transmission, terms: Terms) -> Bool {
   }
 }
 
-// One of its channels has started and is still on.
-pub spec fn Airing.is_under_way(self, moment: Moment) -> Bool {
-  any sent in @transmissions { sent.on_air.start < moment < sent.on_air.end }
+// One of its channels has started and is still on, if only in a break from which it resumes.
+pub spec fn Airing.is_under_way(self, moment: Moment, terms: Terms) -> Bool {
+  (any sent in @transmissions { sent.on_air.start < moment < sent.on_air.end })
+    or any each in @breaks {
+      each.is_resumable(terms) and each.cut.on_air.start < moment <= each.rest.start
+    }
+}
+
+// The channel that began it has ended each of its parts, and has none still to resume.
+pub spec fn Airing.has_finished(self, moment: Moment, terms: Terms) -> Bool {
+  spec channel = @transmissions[0].channel.key
+  (every sent in @transmissions { sent.channel.key != channel or sent.on_air.end <= moment })
+    and every each in @breaks {
+      each.cut.channel.key != channel or not each.is_resumable(terms) or each.rest.start < moment
+    }
 }
 
 // This starts along with the first transmission, while that or another of the airing's is on.
 pub spec fn Airing.is_with_first(self, next: Transmission, terms: Terms) -> Bool {
   spec first = @transmissions[0].on_air
   0s <= next.on_air.start - first.start <= terms.simulcast_within
-    and (next.on_air.start < first.end or @is_under_way(next.on_air.start))
+    and (next.on_air.start < first.end or @is_under_way(next.on_air.start, terms))
 }
 
 // This starts along with a part that resumes in time and within the dates, and may be the sooner
 // of the two.
 pub spec fn Airing.is_with_rest(self, next: Transmission, terms: Terms) -> Bool {
   any each in @breaks {
-    each.cut.is_interrupted
-      and 0s <= each.rest.start - each.cut.on_air.end <= terms.resume_within
-      and each.rest.end <= terms.period.end
+    each.is_resumable(terms)
       and each.cut.on_air.start < next.on_air.start
       and next.on_air.start - each.rest.start <= terms.simulcast_within
       and each.rest.start - next.on_air.start <= terms.simulcast_within
-      and each.rest.start < next.on_air.end
-      and (next.on_air.start < each.rest.end or @is_under_way(next.on_air.start))
+      and (next.on_air.start < each.rest.end or @is_under_way(next.on_air.start, terms))
   }
 }
 
@@ -177,24 +186,40 @@ pub fn Airing.starts_with_rest(self, next: Transmission, terms: Terms) -> Bool {
   claim result == @is_with_rest(next, terms)
 
   @breaks.any(
-    each => resumes(each.cut, each.rest, terms)
-      and each.rest.end <= terms.period.end
+    each => has_rest(each, terms)
       and each.cut.on_air.start < next.on_air.start
-      and @is_simultaneous(each.rest, next.on_air, terms)
+      and @is_simultaneous(each.rest, next.on_air.start, terms)
   )
+}
+
+pub fn Airing.is_first_channel_on(self, moment: Moment, terms: Terms) -> Bool {
+  claim result == not @has_finished(moment, terms)
+
+  channel = @first().channel
+  @transmissions.any(sent => moment < sent.on_air.end and sent.channel.is_same(channel))
+    or @breaks.any(each => lasts_until(each, moment, terms) and each.cut.channel.is_same(channel))
 }
 
 fn Airing.starts_with_first(self, next: Transmission, terms: Terms) -> Bool {
   first = @first().on_air
-  first.start <= next.on_air.start and @is_simultaneous(first, next.on_air, terms)
+  first.start <= next.on_air.start and @is_simultaneous(first, next.on_air.start, terms)
 }
 
-// The part may have been cut off already, as long as another channel is still on.
-fn Airing.is_simultaneous(self, part: Period, next: Period, terms: Terms) -> Bool {
-  (next.start - part.start).abs() <= terms.simulcast_within
-    and part.start < next.end
-    and (next.start < part.end
-      or @transmissions.any(sent => sent.on_air.start < next.start < sent.on_air.end))
+// The part may have been cut off already, as long as its channel or another is still on.
+fn Airing.is_simultaneous(self, part: Period, start: Moment, terms: Terms) -> Bool {
+  (start - part.start).abs() <= terms.simulcast_within
+    and (start < part.end
+      or @transmissions.any(sent => sent.on_air.start < start < sent.on_air.end)
+      or @breaks.any(each => each.cut.on_air.start < start and lasts_until(each, start, terms)))
+}
+
+// A break keeps its channel on until the rest starts. From then on the rest does, if it was joined.
+fn lasts_until(pause: Break, moment: Moment, terms: Terms) -> Bool {
+  moment <= pause.rest.start and has_rest(pause, terms)
+}
+
+fn has_rest(pause: Break, terms: Terms) -> Bool {
+  resumes(pause.cut, pause.rest, terms) and pause.rest.end <= terms.period.end
 }
 
 fn resumes(part: Transmission, rest: Period, terms: Terms) -> Bool {

@@ -29,6 +29,13 @@ pub spec fn may_follow(cut: Transmission, later: Transmission, license: Name) ->
   comes_after(cut, later) and not later.names_other_than(license)
 }
 
+// The rest comes in time, and ends within the license's dates.
+pub spec fn Break.is_resumable(self, terms: Terms) -> Bool {
+  @cut.is_interrupted
+    and 0s <= @rest.start - @cut.on_air.end <= terms.resume_within
+    and @rest.end <= terms.period.end
+}
+
 pub spec fn Break.skips(self, passed: Transmission, license: Name) -> Bool {
   may_follow(@cut, passed, license) and passed.on_air.start < @rest.start
 }

@@ -54,11 +54,13 @@ test "a channel that starts along with a resumed part counts as the contract say
     == [:in_run(name("A"), 1, :resumed), :in_run(name("A"), 2, :new_run)]
 }
 
-test "a repeat in the break stays a repeat, unless it goes out along with the rest" {
-  simulcast = each(licenses.Simulcast.all)
-  other = each(sent("TV2", 54m), sent("TV2", 55m, 5m))
-  expect with_repeats(simulcast, [cut_off("TV1", 0h), other, sent("TV1", 1h)])[1]
-    == :in_run(name("A"), 1, :free_repeat)
+test "a channel in the break costs a run, unless it's a simulcast of the rest" {
+  parts = [cut_off("TV1", 0h), sent("TV1", 1h)]
+  early = parts[..] + [sent("TV2", 54m)]
+  along = parts[..] + [sent("TV2", 55m, 5m)]
+  expect with_repeats(each(licenses.Simulcast.all), early)[1] == :in_run(name("A"), 2, :new_run)
+  expect with_repeats(:per_channel, along)[1] == :in_run(name("A"), 2, :new_run)
+  expect with_repeats(:one_run, along)[1] == :in_run(name("A"), 1, :simulcast)
 }
 
 test "a channel can't go out along with a rest that comes too late, or runs past the license" {
@@ -69,7 +71,7 @@ test "a channel can't go out along with a rest that comes too late, or runs past
 
 test "a channel that has shown the program to its end doesn't join the airing again" {
   log = [cut_off("TV1", 0h), sent("TV2", 0h), sent("TV1", 2h), sent("TV2", 2h)]
-  expect with_repeats(:one_run, log)[3] == :in_run(name("A"), 1, :free_repeat)
+  expect with_repeats(:one_run, log)[3] == :in_run(name("A"), 2, :new_run)
 }
 
 test "a simulcast is one run, whichever of its channels is cut off before the last one joins" {

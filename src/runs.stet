@@ -56,12 +56,12 @@ pub spec fn Run.can_simulcast(self, next: Transmission, terms: Terms) -> Bool {
   any airing in @airings { airing.can_simulcast(next, terms) }
 }
 
-// The run has a free repeat left, and this starts after the opening and within its window. Where
-// each channel counts by itself, it doesn't go out along with the rest of the opening either.
+// The run has a free repeat left, and this starts within its window, once the first channel has
+// finished the opening. Where each channel counts by itself, it isn't along with a rest either.
 pub spec fn Run.can_repeat(self, next: Transmission, terms: Terms) -> Bool {
   spec opening = @airings[0].transmissions[0].on_air
   @airings.size <= terms.free_repeats.count
-    and opening.end <= next.on_air.start
+    and @airings[0].has_finished(next.on_air.start, terms)
     and next.on_air.start - opening.start <= terms.free_repeats.window
     and (terms.simulcast is :one_run or not @airings[0].is_with_rest(next, terms))
 }
@@ -133,14 +133,14 @@ pub fn Run.wait_past(edit self, passed: Transmission, rest: Period, terms: Terms
   for edit airing in @airings { airing.wait_past(passed, rest, terms) }
 }
 
-// A simultaneous channel that the contract counts by itself mustn't pass as a free repeat, whether
-// it goes out with the opening or with the rest of it.
+// A delayed channel mustn't pass as a free repeat. Nor must a simultaneous one that the contract
+// counts by itself, even if the rest that it goes out with has gone to another license.
 fn Run.has_free_repeat_for(self, next: Transmission, terms: Terms) -> Bool {
   start = next.on_air.start
   opening = @first().on_air
   repeats_used = @airings.size - 1
   repeats_used < terms.free_repeats.count
-    and start >= opening.end
     and start - opening.start <= terms.free_repeats.window
+    and not @airings[0].is_first_channel_on(start, terms)
     and not (terms.simulcast is :per_channel and @airings[0].starts_with_rest(next, terms))
 }

@@ -189,6 +189,8 @@ and, under `one_run`, its simultaneous channels. A *run* is a paid airing and it
   no other's streaming. For such a transmission, the rules below look only at the license that it names.
 - A run has no more free repeats than the contract gives. Each starts within the repeat window of the
   paid airing, so a repeat never opens a repeat window of its own.
+- Nothing is a run's free repeat if it starts before that run's first channel has ended its last part of
+  the paid airing, however many breaks that has.
 - A transmission is judged by those counted before it. It's free if some license makes it free.
   Otherwise it spends a run if a license that covers it has one left, and is unlicensed if none has.
 - When all is counted, no license has room for anything that's unlicensed. No run was spent on a
@@ -203,13 +205,14 @@ the smallest possible: see "Which license pays".
   rest of a cut-off part. Whatever can be joined is, and uses neither a run nor a repeat.
 - The rest of a cut-off part is the episode's next row on that channel that names no other license. A
   later row is taken for the rest too only if those before it came in time, but weren't counted under the
-  part's license. That such a later row is always found is only tested.
+  part's license.
 - Under `per_channel`, an airing never has two channels. Another channel is never in a run if it starts
   before that run's first row has ended. Nor is it that run's free repeat if it goes out along with the
   rest of the paid airing.
 
 To *go out along with* a part, a channel has to start within `simulcast_within_minutes` of it. Being on
-at the same time isn't enough. A channel is still on during a break for which such a rest has been found.
+at the same time isn't enough. In these rules, a channel is on during a break if the rest comes in time and
+within the dates. Where two licenses wait for the same rest, that goes for both (see NOTES.md).
 
 **Streaming**
 - Streaming is open exactly during the windows of the airings that `opened_by` names, each followed by
@@ -244,7 +247,8 @@ which the calendar is compared with for every hour of 2027.
 
 Against logs that are built to be one showing on several channels: that they cost what the contract
 says, however the program is split and the channels are named, and that a channel joins a resumed part
-whichever licenses the other parts name. Against logs whose showings were booked under overlapping
+whichever licenses the other parts name. Against programs in up to five parts: what a second channel
+costs, whenever it starts. Against logs whose showings were booked under overlapping
 licenses: that each is paid for and streamed under the one that it names.
 
 By examples: other years, that 9999-12-31 is the last day which means no end, huge numbers of days or

@@ -4,6 +4,7 @@ import ./breaks { Break, is_in_time, is_next_under, may_follow }
 import ./calendar { Period }
 import ./licenses { Terms }
 import ./names { Episode, Name }
+import ./proofs/repeats { Turn }
 import ./runs { Run }
 import ./transmissions { Role, Transmission }
 
@@ -212,6 +213,10 @@ pub fn Account.add(edit self, take next: Transmission, role: Role, rest: Period?
   claim @airing_count()
     == (old self).airing_count() + if role is :new_run | :free_repeat { 1 } else { 0 }
 
+  claim if role is :resumed or not (old self).can_resume(old next) {
+    Turn { next: old next, rest, terms: @terms }.joins_account(old self, self)
+  }
+
   claim @gains_no_room(old self, (old next).on_air.start)
   claim every sent: Transmission {
     @has_spent_on(sent)
@@ -230,6 +235,7 @@ pub fn Account.add(edit self, take next: Transmission, role: Role, rest: Period?
 pub fn Account.wait_past(edit self, passed: Transmission, rest: Period) {
   proved require is_covered(passed, @license, @episode, @terms) and passed.on_air.start < rest.start
   claim @has_same_spending(old self)
+  claim Turn { next: passed, rest, terms: @terms }.passes_account(old self, self)
   claim @gains_no_room(old self, passed.on_air.start)
   claim every each: Break {
     @has_break(each)

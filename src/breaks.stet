@@ -64,7 +64,8 @@ pub spec fn is_in_time(cut: Transmission, passed: Transmission, terms: Terms) ->
 pub spec fn are_in_order(log: [Transmission]) -> Bool {
   every i in 0..log.size {
     every j in 0..i {
-      not is_same_slot(log[j], log[i]) or comes_after(log[j], log[i])
+      log[j].on_air.start <= log[i].on_air.start
+        and (not is_same_slot(log[j], log[i]) or log[j].on_air.end <= log[i].on_air.start)
     }
   }
 }
@@ -109,6 +110,8 @@ pub fn Lookahead.next_under(self, from: Int, license: Name) -> Period? {
   claim every next: Period {
     (result == next) == is_next_under(@log[from], next, license, @log)
   }
+
+  claim (result is none) == every later in @log { not may_follow(@log[from], later, license) }
 
   var at = from
   loop {

@@ -6,6 +6,7 @@ import ./breaks { Break, Lookahead, are_in_order, is_in_time, is_next_under, slo
 import ./calendar { Period }
 import ./licenses { License }
 import ./names { Episode, EpisodeKey, Name }
+import ./proofs/repeats { Turn, is_ready, stays_ready }
 import ./transmissions { Role, Transmission }
 
 pub type Ledger {
@@ -170,6 +171,12 @@ pub spec fn Ledger.is_up_to(self, log: [Transmission], at: Int) -> Bool {
   }
 }
 
+pub spec fn Ledger.is_ready(self, log: [Transmission], at: Int) -> Bool {
+  every _, held in @accounts {
+    every account in held { is_ready(account, log, at) }
+  }
+}
+
 // The transmissions may come in any order.
 pub fn fold(licenses: [License], transmissions: [Transmission]) -> Ledger {
   // It refuses every double entry, and nothing else.
@@ -206,6 +213,15 @@ pub fn fold(licenses: [License], transmissions: [Transmission]) -> Ledger {
     }
   }
 
+  // No free repeat starts before its run's first channel has finished the paid airing.
+  claim if succeeds {
+    every _, held in result.accounts {
+      every account in held {
+        every run in account.runs { run.repeats_once_finished() }
+      }
+    }
+  }
+
   // What's free depends on the breaks, so they have to be the log's own.
   claim if succeeds { result.has_breaks_of(transmissions) }
 
@@ -232,6 +248,7 @@ pub fn fold(licenses: [License], transmissions: [Transmission]) -> Ledger {
     }
 
     invariant ledger.is_up_to(ordered, at)
+    invariant ledger.is_ready(ordered, at)
 
     // This is where the order of time matters.
     prove every sent in ordered[..at] { sent.on_air.start <= next.on_air.start }
@@ -365,6 +382,7 @@ fn Ledger.record(edit self, ahead: Lookahead, at: Int) {
   }
 
   claim if (old self).is_up_to(ahead.log, at) { @is_up_to(ahead.log, at + 1) }
+  claim if (old self).is_ready(ahead.log, at) { @is_ready(ahead.log, at + 1) }
 
   // It's unlicensed just when no account in the whole ledger has room for it.
   claim if (old self).has_room_for(next) {
@@ -399,6 +417,14 @@ fn Ledger.record(edit self, ahead: Lookahead, at: Int) {
     if account.is_up_to(ahead.log, at) { account.is_up_to(ahead.log, at + 1) }
   } by {
     stays_up_to(account, ahead.log, at)
+  }
+
+  prove every account: Account {
+    if is_ready(account, ahead.log, at) and not account.can_resume(next) {
+      is_ready(account, ahead.log, at + 1)
+    }
+  } by {
+    stays_ready(account, ahead.log, at)
   }
 
   transmission = ahead.log[at]
@@ -456,6 +482,18 @@ fn charge(edit accounts: List<Account>, ahead: Lookahead, at: Int) -> Reason? {
     if (old accounts)[i].is_up_to(ahead.log, at) { accounts[i].is_up_to(ahead.log, at + 1) }
   }
 
+  claim every i in 0..accounts.size {
+    if is_ready((old accounts)[i], ahead.log, at) { is_ready(accounts[i], ahead.log, at + 1) }
+  }
+
+  prove every account in accounts {
+    if is_ready(account, ahead.log, at) and not account.can_resume(next) {
+      is_ready(account, ahead.log, at + 1)
+    }
+  } by {
+    stays_ready(account, ahead.log, at)
+  }
+
   prove every account in accounts {
     if account.is_up_to(ahead.log, at) { account.is_up_to(ahead.log, at + 1) }
   } by {
@@ -468,6 +506,8 @@ fn charge(edit accounts: List<Account>, ahead: Lookahead, at: Int) -> Reason? {
   spec before = accounts[payer]
   accounts[payer].add(row, role, rest)
   proof is_up_to_after_adding(before, accounts[payer], ahead.log, at, rest)
+  spec turn = Turn { next: row, rest, terms: before.terms }
+  proof repeats.account_grows(before, accounts[payer], turn, ahead.log, at)
   if role is :resumed { keep_waiting(edit accounts, payer, ahead, at) }
   none
 }
@@ -497,15 +537,24 @@ fn keep_waiting(edit accounts: List<Account>, payer: Int, ahead: Lookahead, at: 
     }
   }
 
+  claim every i, account in accounts {
+    if i != payer and is_ready((old accounts)[i], ahead.log, at) {
+      is_ready(account, ahead.log, at + 1)
+    }
+  }
+
   passed = ahead.log[at]
   for i, edit account in accounts {
     spec before = account
     proof stays_up_to(account, ahead.log, at)
+    proof stays_ready(account, ahead.log, at)
     if i != payer
         and account.accepts(passed, :resumed)
         and ahead.next_under(at, account.license) is some(rest) {
       account.wait_past(passed, rest)
       proof is_up_to_after_waiting(before, account, ahead.log, at, rest)
+      spec turn = Turn { next: passed, rest, terms: before.terms }
+      proof repeats.account_waits(before, account, turn, ahead.log, at)
     }
   }
 }

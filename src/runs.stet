@@ -3,6 +3,7 @@ import ./airings { Airing }
 import ./breaks { Break, is_in_time }
 import ./calendar { Period }
 import ./licenses { Terms }
+import ./proofs/repeats { Turn }
 import ./transmissions { Role, Transmission }
 
 // The first airing opened the run, and the others are its free repeats.
@@ -28,6 +29,16 @@ pub spec fn Run.keeps_repeat_window(self, terms: Terms) -> Bool {
   @airings.size - 1 <= terms.free_repeats.count and every i in 1..@airings.size {
     spec start = @airings[i].transmissions[0].on_air.start
     opening.end <= start and start - opening.start <= terms.free_repeats.window
+  }
+}
+
+// No repeat starts before the last part that the first channel has in the opening has ended.
+pub spec fn Run.repeats_once_finished(self) -> Bool {
+  spec paid = @airings[0].transmissions
+  every part in paid {
+    part.channel.key != paid[0].channel.key or every i in 1..@airings.size {
+      every sent in @airings[i].transmissions { part.on_air.end <= sent.on_air.start }
+    }
   }
 }
 
@@ -95,6 +106,10 @@ pub fn Run.add(edit self, take next: Transmission, role: Role, terms: Terms, res
     @has_break(each) == ((old self).has_break(each) or (each.cut == old next and rest == each.rest))
   }
 
+  claim if role is :resumed or not (old self).can_resume(old next, terms) {
+    Turn { next: old next, rest, terms }.joins_run(old self, self)
+  }
+
   claim if (old self).follows(terms) { @follows(terms) }
   claim @airings[0].transmissions[0] == (old @airings)[0].transmissions[0]
   claim @airings.size == old @airings.size + if role is :free_repeat { 1 } else { 0 }
@@ -112,6 +127,7 @@ pub fn Run.add(edit self, take next: Transmission, role: Role, terms: Terms, res
 
 pub fn Run.wait_past(edit self, passed: Transmission, rest: Period, terms: Terms) {
   proved require passed.on_air.start < rest.start and passed.on_air.end <= terms.period.end
+  claim Turn { next: passed, rest, terms }.passes_run(old self, self)
   claim every wanted: Transmission { @copies_of(wanted) == (old self).copies_of(wanted) }
   claim every each: Break {
     @has_break(each)

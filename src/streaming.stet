@@ -72,6 +72,8 @@ pub fn periods(account: Account) -> List<Period> {
   terms = account.terms.streaming else return []
   license_end = account.terms.period.end
   starts = openings(account, terms.opened_by)
+
+  // Each window opens with an airing, which is no earlier than its run.
   prove every start in starts {
     account.terms.period.start <= start
       and any run in account.runs { run.airings[0].transmissions[0].on_air.start <= start }

@@ -70,19 +70,6 @@ proof fn needs_airing(ledger: Ledger, row: Row, moment: Moment) {
     if is_streamed(account, moment) {
       has_started_run(account, moment) and not account.terms.period.has_ended(moment)
     }
-  } by {
-    streams_after_airing(account, moment)
-  }
-}
-
-proof fn streams_after_airing(account: Account, moment: Moment) {
-  claim if is_streamed(account, moment) {
-    has_started_run(account, moment) and not account.terms.period.has_ended(moment)
-  }
-
-  spec periods = streaming.periods(account)
-  prove every period in periods {
-    streaming.is_open(periods, period.start) and streaming.is_open(periods, period.end - 1us)
   }
 }
 

@@ -323,7 +323,7 @@ pub proof fn account_grows(
     }
   } by {
     if i == before.runs.size {
-      airing_opens(run.airings[0], turn, coming)
+      airing_opens(run.airings[0], turn, coming)  // It's a new run.
     } else if run == before.runs[i] {
       run_waits(run, run, Turn { ..turn, rest: none }, coming)
     } else {

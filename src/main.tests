@@ -982,3 +982,36 @@ test "check finds a channel that's planned for during a resumed part" with scena
       == CommandResult { exit_code: 1, stdout }
   })
 }
+
+test "an option that's given twice is refused by its name" with scenarios {
+  with_tool(() => {
+    write_contracts([repeat_license(`"runs": 1`)])
+    write_log("")
+    headings = "series,episode,channel,start,end\n"
+    write_file("feb.csv", headings + "Jäätie,1,TV1,2027-02-01 21:00,2027-02-01 21:50")
+    write_file("apr.csv", headings + "Jäätie,1,TV1,2027-04-01 21:00,2027-04-01 21:50")
+    write_listing("Jäätie,1,2027-04-01 21:00,2027-04-20 21:00")
+
+    for command in planning_commands {
+      for second in ["--schedule apr.csv", "--schedule=apr.csv", "--schedule feb.csv"] {
+        expect_twice("--schedule", run_command("{command} --schedule feb.csv {second}"))
+      }
+    }
+
+    for second in ["--today 2028-01-01", "--today=2027-01-01"] {
+      expect_twice(
+        "--today",
+        run_command("left --today 2027-01-01 contracts.json log.csv {second}"),
+      )
+    }
+  })
+}
+
+fn write_listing(rows: Str) {
+  write_file("online.csv", "series,episode,opens,closes\n{rows}")
+}
+
+fn expect_twice(option: Str, result: CommandResult) {
+  expect result.exit_code == 2 and result.stdout == ""
+  expect result.stderr.contains("{option} was given twice")
+}

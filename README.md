@@ -24,7 +24,8 @@ lists the streaming periods, and `check` lists a schedule's breaches:
     example/schedule.csv:5  2027-06-30 23:30  TV1      Jäätie  3        outside the license's dates
 
 It exits with 1 if `left` or `log` finds something unlicensed or `check` or `online` finds a breach,
-with 2 for bad input, and with 3 if the output couldn't be written.
+with 2 for bad input, and with 3 if the output couldn't be written. An option that's given twice is bad
+input, so to plan with two schedules, put their rows in one file.
 
 ## The files
 All are UTF-8. Names match whatever their case, but episode `01` isn't episode `1`.

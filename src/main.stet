@@ -127,7 +127,7 @@ fn report_error(exit_code: u8, message: Str) -> u8 {
 }
 
 fn main() -> u8 {
-  options = cli.read<Options>("runs") catch e { return cli.report(e) }
+  options = cli.read<Options>("runs", reject_repeats: true) catch e { return cli.report(e) }
   report = run(options.command) catch e { return report_error(2, "{e}") }
   io.with_stdout(add => add(report.text)) catch e {
     return report_error(3, "the output is incomplete: {e}")

@@ -143,6 +143,16 @@ isn't that part's rest, though a later row may be.
   license's dates.
 
 ## The library
+Add this project's folder src/ to yours. With this project in a folder called runs, these steps make a
+new project beside it:
+
+    stet new caller tool empty
+    cd caller
+    stet add ../runs/src desk/ledgers
+
+To take a newer version, repeat the last step. `import desk/ledgers` then gives you the module `ledgers`,
+and the others are below it, as in `import desk/ledgers/schedules`.
+
 The modules in src/, apart from main.stet, use no files and no clock. Start from `ledgers.fold`, and
 pass its result to `entries.list` or its accounts to `streaming.periods`. `schedules.check` tests a
 schedule. `listings.check` tests a listing against a ledger, which may be the one that
@@ -152,9 +162,9 @@ A transmission names its license in the field `license`, which is none by defaul
 for taking an episode down are `take_down_hours` in `licenses.Streaming`.
 
 ```stet
-import ./contract_files
-import ./ledgers
-import ./log_files
+import desk/ledgers
+import desk/ledgers/contract_files
+import desk/ledgers/log_files
 
 fn print_runs_left(contracts_json: Str, log_csv: Str) {
   licenses = contract_files.parse(contracts_json)
@@ -162,6 +172,18 @@ fn print_runs_left(contracts_json: Str, log_csv: Str) {
   for account in ledgers.fold(licenses, aired).all_accounts() {
     Console.print("{account.episode.series} {account.episode.name}: {account.runs_left()}")
   }
+}
+```
+
+To try it, put that and this in the new project's src/main.stet. `stet run` then prints `Jäätie 1: 1`.
+
+```stet
+fn main() {
+  contracts_json = `[{"id": "A", "series": "Jäätie", "episodes": [1], "channels": ["TV1"], `
+    + `"runs": 2, "first_day": "2027-01-01", "last_day": "2027-12-31"}]`
+  log_csv = "series,episode,channel,start,end,interrupted\n"
+    + "Jäätie,1,TV1,2027-01-04 21:00,2027-01-04 21:50,\n"
+  print_runs_left(contracts_json, log_csv)
 }
 ```
 
@@ -254,7 +276,8 @@ licenses: that each is paid for and streamed under the one that it names.
 
 By examples: other years, that 9999-12-31 is the last day which means no end, huge numbers of days or
 hours, refusing bad files, matching names, what a refusal says, the printed reports, the exit codes,
-`--schedule` and the default for `--today`.
+`--schedule`, options that are given twice and the default for `--today`. A script follows the steps for
+the library from a new project.
 
 ## What's checked at run time
 That a period, a listing's row or a breach ends after it starts, and that a contract has episodes,

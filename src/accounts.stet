@@ -1,4 +1,7 @@
 // What one license has spent on one episode.
+
+pub module
+
 import time { Date }
 import ./breaks { Break, is_in_time, is_next_under, may_follow }
 import ./calendar { Period }

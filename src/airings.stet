@@ -1,5 +1,8 @@
 // Joins the transmissions that a contract counts as one: the parts of an interrupted program, and
 // the channels of a simulcast.
+
+pub module
+
 import ./breaks { Break, is_in_time }
 import ./calendar { Period }
 import ./licenses { Terms }

@@ -1,5 +1,8 @@
 // Finds when each interrupted program is next on its channel. That has to be known ahead, since
 // another channel may start along with the rest of the program, and a moment sooner.
+
+pub module
+
 import ./calendar { Period }
 import ./licenses { Terms }
 import ./names { EpisodeKey, Name }

@@ -1,4 +1,7 @@
 // Stretches of time, and the Finnish clock by which contracts and logs are written.
+
+pub module
+
 import time { Date }
 import tzdata
 import zone
@@ -78,7 +81,7 @@ pub table TimeProblem | message: Str {
 }
 
 // Reads an ISO 8601 date and time. One without an offset is Finnish time.
-pub fn parse_time(text: Str) -> Moment {
+pub fn parse_time(text: Str) -> Moment fails TimeProblem {
   // A date by itself would be read as midnight, which would be a guess.
   if not text.has(':') { fail TimeProblem.malformed }
   parsed = zone.parse_iso8601(text) else fail TimeProblem.malformed

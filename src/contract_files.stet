@@ -1,4 +1,7 @@
 // Reads licenses from a JSON list of contracts.
+
+pub module
+
 import json { Json }
 import time { Date }
 import ./calendar
@@ -27,7 +30,7 @@ Contract is Json
 data RepeatClause { count: Size, within_hours: Size }
 
 // An unknown field is refused, since a misspelled clause would otherwise be silently left out.
-pub fn parse(source: [u8]) -> List<License> {
+pub fn parse(source: [u8]) -> List<License> fails json.Error {
   json.decode_strict<List<Contract>>(source).map(to_license)
 }
 

@@ -1,4 +1,7 @@
 // Lists a ledger by transmission, and says how each one was counted.
+
+pub module
+
 import ./accounts { Account, Reason }
 import ./airings { Airing }
 import ./ledgers { Ledger }

@@ -1,4 +1,7 @@
 // Folds transmissions into the runs of each license. This is where a user of the library starts.
+
+pub module
+
 part proofs/ledgers
 
 import ./accounts { Account, Reason }
@@ -178,7 +181,7 @@ pub spec fn Ledger.is_ready(self, log: [Transmission], at: Int) -> Bool {
 }
 
 // The transmissions may come in any order.
-pub fn fold(licenses: [License], transmissions: [Transmission]) -> Ledger {
+pub fn fold(licenses: [License], transmissions: [Transmission]) -> Ledger fails Conflict {
   // It refuses every double entry, and nothing else.
   claim fails == (has_double_listing(licenses) or has_overlap(transmissions))
 

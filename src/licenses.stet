@@ -1,4 +1,7 @@
 // What a contract allows.
+
+pub module
+
 import ./calendar { Period }
 import ./names { Name }
 
@@ -19,7 +22,7 @@ pub data Terms {
 // Each run may be repeated `count` times, starting at most `window` after the run started.
 pub data FreeRepeats { count: Size, window: Duration }
 
-pub const no_repeats = FreeRepeats { count: 0, window: 0s }
+pub const no_repeats: FreeRepeats = FreeRepeats { count: 0, window: 0s }
 
 // Whether simultaneous channels share one run, or each count by themselves.
 pub type Simulcast = one_run | per_channel

@@ -1,4 +1,7 @@
 // Checks the streaming service's list of what's online against the streaming periods.
+
+pub module
+
 part proofs/listings
 
 import ./accounts { Account }

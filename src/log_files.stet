@@ -1,5 +1,8 @@
 // Reads logs, schedules and listings from CSV. Columns are found by name, and others than these are
 // ignored.
+
+pub module
+
 import csv
 import ./calendar { Period, Stretch }
 import ./listings
@@ -21,12 +24,13 @@ BadLine is Shown {
 }
 
 // Each transmission's reference is `source` and its line, as in log.csv:2.
-pub fn parse(text: Str, kind: Kind, source: Str) -> List<Transmission> {
+pub fn parse(text: Str, kind: Kind, source: Str) -> List<Transmission>
+    fails BadLine | csv.ParseError {
   read_rows(text, kind.columns, row => read_transmission(row, source))
 }
 
 // Returns the rows in the order of their lines, with references as in `parse`.
-pub fn parse_listing(text: Str, source: Str) -> List<listings.Row> {
+pub fn parse_listing(text: Str, source: Str) -> List<listings.Row> fails BadLine | csv.ParseError {
   read_rows(text, listing_columns, row => read_listed(row, source))
 }
 

@@ -1,4 +1,7 @@
 // The names of series, episodes, channels and licenses, which people type in more than one way.
+
+pub module
+
 import unicode
 
 // `text` is the name as it was typed. Compare names by `is_same`, which ignores case, spaces at the

@@ -1,4 +1,7 @@
 // The tables that the command prints.
+
+pub module
+
 import time { Date }
 import unicode
 import ./accounts { Account }

@@ -1,4 +1,7 @@
 // What one license allows the streaming service to do with one episode, at each moment.
+
+pub module
+
 import ./accounts { Account }
 import ./calendar { Period }
 import ./names { Name }

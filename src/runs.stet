@@ -1,4 +1,7 @@
 // A run is one airing that the license pays for, and the free repeats that follow it.
+
+pub module
+
 import ./airings { Airing }
 import ./breaks { Break, is_in_time }
 import ./calendar { Period }

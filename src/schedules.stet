@@ -1,4 +1,7 @@
 // Tests a proposed schedule against the licenses and what has already aired.
+
+pub module
+
 import ./ledgers { Ledger, Unlicensed }
 import ./licenses { License }
 import ./transmissions { Transmission }
@@ -8,7 +11,8 @@ pub data Forecast { ledger: Ledger, breaches: List<Unlicensed> }
 
 // A breach is usually a proposed transmission. But one that's proposed for earlier than a logged
 // one can take its run, and then the logged one is the breach. What was unlicensed already isn't.
-pub fn check(licenses: [License], logged: [Transmission], proposed: [Transmission]) -> Forecast {
+pub fn check(licenses: [License], logged: [Transmission], proposed: [Transmission]) -> Forecast
+    fails ledgers.Conflict {
   claim fails == (ledgers.has_double_listing(licenses) or ledgers.has_overlap(logged + proposed))
   claim if succeeds {
     spec before = ledgers.fold(licenses, logged).unlicensed

@@ -1,4 +1,7 @@
 // The periods in which an episode may be streamed.
+
+pub module
+
 import ./accounts { Account }
 import ./calendar { Period }
 import ./licenses { Opener, Streaming }

@@ -1,4 +1,7 @@
 // What aired, or is planned to air.
+
+pub module
+
 import ./calendar { Period }
 import ./names { Episode, Name }
 

@@ -1015,3 +1015,33 @@ fn expect_twice(option: Str, result: CommandResult) {
   expect result.exit_code == 2 and result.stdout == ""
   expect result.stderr.contains("{option} was given twice")
 }
+
+const cast_note: Str = "\"Cast:\nVirtanen, Anna\nKorhonen, Matti\nLaine, Eeva\"\n"
+
+test "a file with semicolons is read, though a note has lines with commas" with scenarios {
+  log = "series;episode;channel;start;end;interrupted;note\n"
+    + "Jäätie;1;TV1;2027-01-04 21:00;2027-01-04 21:50;;{cast_note}"
+  listing = "series;episode;opens;closes;notes, remarks\n"
+    + "Jäätie;1;2027-01-04 21:00;2027-02-04 04:00;{cast_note}"
+  counted = """
+    row        start             channel  series  episode  counted as
+    log.csv:2  2027-01-04 21:00  TV1      Jäätie  1        A run 1: new run
+
+    """
+  breaches = """
+    1 breach:
+    row           series  episode  from              until             reason
+    online.csv:2  Jäätie  1        2027-02-03 21:00  2027-02-04 04:00  window has closed
+
+    """
+  with_tool(() => {
+    write_contracts([repeat_license(`"runs": 1`)])
+    write_file("log.csv", log)
+    expect run_command("log contracts.json log.csv") == CommandResult { stdout: counted }
+
+    write_log("Jäätie,1,TV1,2027-01-04 21:00,2027-01-04 21:50,")
+    write_file("online.csv", listing)
+    expect run_command("online contracts.json log.csv online.csv")
+      == CommandResult { exit_code: 1, stdout: breaches }
+  })
+}

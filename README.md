@@ -51,7 +51,8 @@ gets them once, and periods that then overlap or touch are joined. `streaming` s
 time, and `online` goes by it. With `"days": 0` they give nothing. **They stop at the license's end,**
 since streaming never continues past it.
 
-**Logs and schedules** are CSV, with commas or semicolons, and rows in any order. The columns are
+**Logs and schedules** are CSV, with rows in any order. Cells are separated by commas, semicolons, tabs
+or `|`, and the heading row alone decides which. The columns are
 `series`, `episode`, `channel`, `start`, `end` and `interrupted`, which a schedule may leave out. It's
 `yes` for a part that was cut off, and otherwise `no` or empty. A time such as `2027-01-04 21:00` is
 Finnish, unless it has an offset such as `+02:00`, which it needs in the hour that comes twice in October.
@@ -273,6 +274,8 @@ says, however the program is split and the channels are named, and that a channe
 whichever licenses the other parts name. Against programs in up to five parts: what a second channel
 costs, whenever it starts. Against logs whose showings were booked under overlapping
 licenses: that each is paid for and streamed under the one that it names.
+
+Against generated cells, with awkward notes and headings: that each separator gives the same answer.
 
 By examples: other years, that 9999-12-31 is the last day which means no end, huge numbers of days or
 hours, refusing bad files, matching names, what a refusal says, the printed reports, the exit codes,

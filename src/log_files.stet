@@ -17,6 +17,9 @@ pub table Kind | columns: [Str] {
 
 const listing_columns: [Str] = ["series", "episode", "opens", "closes"]
 
+// A Finnish spreadsheet separates its cells with semicolons.
+const separators: [csv.Separator] = [',', ';', '\t', '|']
+
 pub data BadLine { line: Int, problem: Text }
 
 BadLine is Shown {
@@ -39,9 +42,8 @@ fn read_rows<T: Owned>(
   columns: [Str],
   read_row: fn(csv.Reader) -> T fails BadLine,
 ) -> List<T> {
-  // A Finnish spreadsheet separates its cells with semicolons.
-  var reader = csv.named_reader(text, csv.guess_separator(text))
-  reader.rename_columns(heading => heading.trim().lower_ascii())
+  var reader = csv.named_reader(text, separator_of(text, columns))
+  reader.rename_columns(column_name)
   for column in columns {
     if not reader.names.any(heading => heading == column) {
       fail BadLine { line: 1, problem: "there's no column called {column}" }
@@ -56,6 +58,23 @@ fn read_rows<T: Owned>(
 
   found
 }
+
+// Returns the one under which the heading row has the most of these columns, and then the most
+// cells. Only counting cells would be misled by a heading that has commas of its own.
+fn separator_of(text: Str, columns: [Str]) -> csv.Separator {
+  fits = separators.filter_map(separator => {
+    var reader = csv.reader(text, separator)
+    _ = reader.next() catch _ { return none }
+    headings = reader.row.map(heading => column_name(heading))
+    found = columns.count(column => headings.any(heading => heading == column))
+    (separator, (found, headings.size))
+  })
+
+  // If none fits, the row is malformed, and the guess only chooses how that's reported.
+  fits.max_by(fit => fit.1)?.0 else csv.guess_separator(text)
+}
+
+fn column_name(heading: Str) -> Text { heading.trim().lower_ascii() }
 
 fn read_transmission(row: csv.Reader, source: Str) -> Transmission {
   Transmission {

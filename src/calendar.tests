@@ -74,3 +74,9 @@ test "every hour of a year is read, written and counted from as that clock says"
     }
   }
 }
+
+test "days are whole from a moment that a caller made, to the microsecond" {
+  fraction = each(1us, 123_456us, 999_999us)
+  start = parse_time(each("2027-01-04 21:00", "1969-01-04 21:00")) + fraction
+  expect days_after(start, 30) == start + 30 * 24h
+}

@@ -1045,3 +1045,42 @@ test "a file with semicolons is read, though a note has lines with commas" with 
       == CommandResult { exit_code: 1, stdout: breaches }
   })
 }
+
+test "a fraction of a second is no breach" with scenarios {
+  log = """
+    Jäätie,1,TV1,2027-01-04 21:00:00.040,2027-01-04 21:50:00.600,
+    Jäätie,2,TV1,2027-01-11 21:00:00.123456,2027-01-11 21:50,
+    """
+  listing = """
+    Jäätie,1,2027-01-04 21:00,2027-02-03 21:00
+    Jäätie,2,2027-01-11 21:00:00.123456,2027-02-10 21:00:00.123456
+    """
+  with_tool(() => {
+    write_contracts([repeat_license(`"runs": 1`)])
+    write_log(log)
+    write_listing(listing)
+    expect run_command("online contracts.json log.csv online.csv")
+      == CommandResult { stdout: "no breaches\n" }
+  })
+}
+
+test "a fraction of a second is dropped, and never rounded" with scenarios {
+  listing = """
+    Jäätie,1,2027-01-04 21:00:07,2027-02-03 21:00:07.999
+    Jäätie,1,2027-01-04 21:00:06.999,2027-02-03 21:00:08
+    """
+  stdout = """
+    2 breaches:
+    row           series  episode  from                 until                reason
+    online.csv:3  Jäätie  1        2027-01-04 21:00:06  2027-01-04 21:00:07  not aired yet
+    online.csv:3  Jäätie  1        2027-02-03 21:00:07  2027-02-03 21:00:08  window has closed
+
+    """
+  with_tool(() => {
+    write_contracts([repeat_license(`"runs": 1`)])
+    write_log("Jäätie,1,TV1,2027-01-04 21:00:07.960,2027-01-04 21:50,")
+    write_listing(listing)
+    expect run_command("online contracts.json log.csv online.csv")
+      == CommandResult { exit_code: 1, stdout }
+  })
+}

@@ -82,6 +82,9 @@ pub table TimeProblem | message: Str {
 
 // Reads an ISO 8601 date and time. One without an offset is Finnish time.
 pub fn parse_time(text: Str) -> Moment fails TimeProblem {
+  // Reports show whole seconds, so nothing finer may be judged.
+  claim if succeeds { result.micros() % 1_000_000 == 0 }
+
   // A date by itself would be read as midnight, which would be a guess.
   if not text.has(':') { fail TimeProblem.malformed }
   parsed = zone.parse_iso8601(text) else fail TimeProblem.malformed

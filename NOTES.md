@@ -33,6 +33,7 @@
 15. Nothing is a run's free repeat if it starts before that run's first channel has finished the paid
     airing, however many breaks that has.
 16. The same cells get the same answer with commas or semicolons between them.
+17. A listing that copies the periods which `streaming` prints has no breaches.
 
 ## Other rules
 - A row that names a license is counted as if that were the only one with its episode, and the reason
@@ -83,6 +84,7 @@
 - If several licenses miss a row that names none, the reason given is that of the nearest miss: no
   runs left, then the channel, then the dates.
 - Under `first_run`, each license has a premiere of its own, so a renewal opens a window again.
+- A row that starts and ends within the same second is refused, as one that ends as it starts is.
 - A CSV file's separator is the one under which its heading row has the most of the required columns, and
   then the most cells. Any tie goes to the first of comma, semicolon, tab and `|`. So a heading of the desk's
   own needs quotes if it lists every required column with another separator between them.

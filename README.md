@@ -56,7 +56,8 @@ or `|`, and the heading row alone decides which. The columns are
 `series`, `episode`, `channel`, `start`, `end` and `interrupted`, which a schedule may leave out. It's
 `yes` for a part that was cut off, and otherwise `no` or empty. A time such as `2027-01-04 21:00` is
 Finnish, unless it has an offset such as `+02:00`, which it needs in the hour that comes twice in October.
-Either may also have a column `license`, which holds a license's id or nothing.
+**Times in all files count to the whole second.** A fraction, of up to nine digits, is dropped and never
+rounded, before anything is judged. A log or a schedule may also have a column `license`, which holds a license's id or nothing.
 
 A likely double entry is refused: a license that has an episode twice, or a channel that has the same
 episode twice at once. So a schedule mustn't repeat rows of the log.
@@ -160,7 +161,8 @@ schedule. `listings.check` tests a listing against a ledger, which may be the on
 `schedules.check` returns. Licenses, transmissions and a listing's rows are plain records, which you
 can build or read from text, the last by `log_files.parse_listing`.
 A transmission names its license in the field `license`, which is none by default. The hours
-for taking an episode down are `take_down_hours` in `licenses.Streaming`.
+for taking an episode down are `take_down_hours` in `licenses.Streaming`. A moment in a record that you
+build keeps its fraction of a second.
 
 ```stet
 import desk/ledgers
@@ -194,8 +196,8 @@ With a listing of 64,000 rows, `online` takes less time than `check`, or with `-
 more.
 
 ## What's proved
-The proofs hold for any licenses, transmissions and listings. They start after the files are read, and
-stop before the reports are printed. They don't cover which spellings are the same name, or the
+The proofs hold for any licenses, transmissions and listings. They start after the files are read, apart
+from one that every time in a file is read as a whole second, and they stop before the reports are printed. They don't cover which spellings are the same name, or the
 moments at which a license starts and ends. They say nothing of a call that panics or runs out of memory.
 
 A *transmission* is one row of a log or a schedule. An *airing* is one showing, with its resumed parts
@@ -275,7 +277,9 @@ whichever licenses the other parts name. Against programs in up to five parts: w
 costs, whenever it starts. Against logs whose showings were booked under overlapping
 licenses: that each is paid for and streamed under the one that it names.
 
-Against generated cells, with awkward notes and headings: that each separator gives the same answer.
+Against generated cells, with awkward notes and headings: that each separator gives the same answer. Against
+generated logs with fractions of a second: that those are dropped, and that a listing which copies the
+periods that `streaming` prints has no breaches.
 
 By examples: other years, that 9999-12-31 is the last day which means no end, huge numbers of days or
 hours, refusing bad files, matching names, what a refusal says, the printed reports, the exit codes,

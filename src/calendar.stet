@@ -68,8 +68,9 @@ pub fn whole_days(first: Date, last: Date) -> Period? {
 // Where the clocks change, it's the earlier of the two moments that could be meant.
 pub fn days_after(moment: Moment, days: Size) -> Moment? {
   local = finland.to_local(moment)
+  dropped = moment - moment.round_down(1ms)  // A local time only has milliseconds.
   match finland.to_moment(zone.LocalTime { ..local, date: try local.date.plus_days(days) }) {
-    :unique(later) | :ambiguous(later, _) | :skipped(later, _) => later
+    :unique(later) | :ambiguous(later, _) | :skipped(later, _) => later + dropped
   }
 }
 
@@ -80,7 +81,8 @@ pub table TimeProblem | message: Str {
   out_of_range        | "is outside the years 0 to 9999 in Finland"
 }
 
-// Reads an ISO 8601 date and time. One without an offset is Finnish time.
+// Reads an ISO 8601 date and time. One without an offset is Finnish time, and any fraction of a
+// second is dropped.
 pub fn parse_time(text: Str) -> Moment fails TimeProblem {
   // Reports show whole seconds, so nothing finer may be judged.
   claim if succeeds { result.micros() % 1_000_000 == 0 }
@@ -88,12 +90,14 @@ pub fn parse_time(text: Str) -> Moment fails TimeProblem {
   // A date by itself would be read as midnight, which would be a guess.
   if not text.has(':') { fail TimeProblem.malformed }
   parsed = zone.parse_iso8601(text) else fail TimeProblem.malformed
-  match parsed.moment_in(finland) {
-    :unique(moment) if start_of_calendar <= moment <= end_of_calendar => moment
-    :unique(_) => fail TimeProblem.out_of_range
+  moment = match parsed.moment_in(finland) {
+    :unique(exact) => exact.round_down(1s)
     :ambiguous(_, _) => fail TimeProblem.ambiguous
     :skipped(_, _) => fail TimeProblem.skipped
   }
+
+  if not (start_of_calendar <= moment <= end_of_calendar) { fail TimeProblem.out_of_range }
+  moment
 }
 
 // Writes a moment in Finnish time. It has seconds if they aren't zero, and an offset if the clocks

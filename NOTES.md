@@ -4,7 +4,8 @@
 - **Is a channel on during a break whose rest then goes to another license?** It takes two licenses with
   cut-off parts on one channel, and a rest that names neither. The part that loses may never resume, so it
   should end where it was cut off. But which one loses can depend on what's counted during the break. So
-  both are taken to be on up to that row's start, which keeps rule 15. Naming the rest's license settles it.
+  both are taken to be on up to that row's start, which keeps rule 15, but can cost a run that would
+  otherwise be a free repeat. Naming the rest's license settles it.
 
 ## Rules that must always hold
 1. Every transmission belongs to exactly one run, or is reported as unlicensed.

@@ -52,12 +52,13 @@ time, and `online` goes by it. With `"days": 0` they give nothing. **They stop a
 since streaming never continues past it.
 
 **Logs and schedules** are CSV, with rows in any order. Cells are separated by commas, semicolons, tabs
-or `|`, and the heading row alone decides which. The columns are
-`series`, `episode`, `channel`, `start`, `end` and `interrupted`, which a schedule may leave out. It's
-`yes` for a part that was cut off, and otherwise `no` or empty. A time such as `2027-01-04 21:00` is
-Finnish, unless it has an offset such as `+02:00`, which it needs in the hour that comes twice in October.
-**Times in all files count to the whole second.** A fraction, of up to nine digits, is dropped and never
-rounded, before anything is judged. A log or a schedule may also have a column `license`, which holds a license's id or nothing.
+or `|`, and the heading row alone decides which. The columns are `series`, `episode`, `channel`, `start`,
+`end` and `interrupted`, which a schedule may leave out. It's `yes` for a part that was cut off, and
+otherwise `no` or empty. Either may also have a column `license`, which holds a license's id or nothing.
+
+A time such as `2027-01-04 21:00` is Finnish, unless it has an offset such as `+02:00`, which it needs in
+the hour that comes twice in October. **Times in all files count to the whole second.** A fraction, of up
+to nine digits, is dropped and never rounded, before anything is judged.
 
 A likely double entry is refused: a license that has an episode twice, or a channel that has the same
 episode twice at once. So a schedule mustn't repeat rows of the log.
@@ -145,8 +146,8 @@ isn't that part's rest, though a later row may be.
   license's dates.
 
 ## The library
-Add this project's folder src/ to yours. With this project in a folder called runs, these steps make a
-new project beside it:
+The folder src/ is a package that another project can add. With this project in a folder called runs,
+these steps make a new one beside it:
 
     stet new caller tool empty
     cd caller
@@ -196,9 +197,10 @@ With a listing of 64,000 rows, `online` takes less time than `check`, or with `-
 more.
 
 ## What's proved
-The proofs hold for any licenses, transmissions and listings. They start after the files are read, apart
-from one that every time in a file is read as a whole second, and they stop before the reports are printed. They don't cover which spellings are the same name, or the
+The proofs hold for any licenses, transmissions and listings. They start after the files are read, and
+stop before the reports are printed. They don't cover which spellings are the same name, or the
 moments at which a license starts and ends. They say nothing of a call that panics or runs out of memory.
+Of reading, all that's proved is that the function which reads a time returns a whole second.
 
 A *transmission* is one row of a log or a schedule. An *airing* is one showing, with its resumed parts
 and, under `one_run`, its simultaneous channels. A *run* is a paid airing and its free repeats.
@@ -274,12 +276,12 @@ which the calendar is compared with for every hour of 2027.
 Against logs that are built to be one showing on several channels: that they cost what the contract
 says, however the program is split and the channels are named, and that a channel joins a resumed part
 whichever licenses the other parts name. Against programs in up to five parts: what a second channel
-costs, whenever it starts. Against logs whose showings were booked under overlapping
-licenses: that each is paid for and streamed under the one that it names.
+costs, whenever it starts. Against logs whose showings were booked under overlapping licenses: that
+each is paid for and streamed under the one that it names.
 
-Against generated cells, with awkward notes and headings: that each separator gives the same answer. Against
-generated logs with fractions of a second: that those are dropped, and that a listing which copies the
-periods that `streaming` prints has no breaches.
+Against generated cells, with awkward notes and headings: that each separator gives the same answer.
+Against generated logs with fractions of a second: that those are dropped, and that a listing which copies
+the periods that `streaming` prints has no breaches.
 
 By examples: other years, that 9999-12-31 is the last day which means no end, huge numbers of days or
 hours, refusing bad files, matching names, what a refusal says, the printed reports, the exit codes,

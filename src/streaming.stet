@@ -82,7 +82,14 @@ pub fn periods(account: Account) -> List<Period> {
       and any run in account.runs { run.airings[0].transmissions[0].on_air.start <= start }
   }
 
-  join(windows_from(starts, terms, license_end))
+  windows = windows_from(starts, terms, license_end)
+
+  // A joined period opens with one of its windows, and a window opens within its days.
+  prove every period in windows {
+    starts.has(period.start) and is_in_days(period.start, period.start, terms.days)
+  }
+
+  join(windows)
 }
 
 // A resumed part or a second channel is part of its airing, and opens nothing by itself.
@@ -133,6 +140,9 @@ fn window(start: Moment, terms: Streaming, license_end: Moment) -> Period? {
 fn join(windows: [Period]) -> List<Period> {
   claim every moment: Moment { is_open(result, moment) == is_open(windows, moment) }
   claim every i in 1..result.size { result[i - 1].end < result[i].start }
+  claim every period in result {
+    any each in windows { each.start == period.start }
+  }
 
   ordered = windows.sorted_by(each => each.start)
   var joined = List<Period>()

@@ -55,6 +55,7 @@ since streaming never continues past it.
 or `|`, and the heading row alone decides which. The columns are `series`, `episode`, `channel`, `start`,
 `end` and `interrupted`, which a schedule may leave out. It's `yes` for a part that was cut off, and
 otherwise `no` or empty. Either may also have a column `license`, which holds a license's id or nothing.
+Other columns are ignored.
 
 A time such as `2027-01-04 21:00` is Finnish, unless it has an offset such as `+02:00`, which it needs in
 the hour that comes twice in October. **Times in all files count to the whole second.** A fraction, of up
@@ -142,6 +143,11 @@ isn't that part's rest, though a later row may be.
   showing of its own.
 - **A delayed channel costs a run** if it starts after the simulcast limit, while the first is still on.
   A channel is still on during a break from which it resumes, and until its last resumed part ends.
+- **Where two licenses wait for one rest, both count as on until it starts.** That happens when each has a
+  cut-off part on the same channel, and the next row there names neither. It can cost a run that would
+  otherwise be a free repeat. Naming the rest's license cures it.
+- **A short row inside a break can be a simulcast.** Under `one_run` it is one if it starts within the
+  simulcast limit of the rest, even if it's over before the rest starts.
 - **A transmission across a renewal's midnight is unlicensed,** since all of it has to be within one
   license's dates.
 
@@ -239,8 +245,8 @@ the smallest possible: see "Which license pays".
   rest of the paid airing.
 
 To *go out along with* a part, a channel has to start within `simulcast_within_minutes` of it. Being on
-at the same time isn't enough. In these rules, a channel is on during a break if the rest comes in time and
-within the dates. Where two licenses wait for the same rest, that goes for both (see NOTES.md).
+at the same time isn't enough, though one of the airing's channels does have to be on. In these rules, a channel is on during a break if the rest comes in time and
+within the dates. Where two licenses wait for the same rest, that goes for both.
 
 **Streaming**
 - Streaming is open exactly during the windows of the airings that `opened_by` names, each followed by

@@ -136,20 +136,42 @@ a named row's airing for free. A row that names another license than the one tha
 isn't that part's rest, though a later row may be.
 
 ## Limits that can cost a run or hide one
+**In the files**
+- **A misspelled `license` heading is silently ignored,** as any unknown column is. That goes for
+  `licence`, and for `license` ending in a no-break space. The rows then name no license.
+- **Spaces inside a name count.** A no-break space in place of a plain one makes another series, though
+  the two look the same.
+- **Lone `"` ditto marks in two notes can swallow a row.** In CSV, everything from one such mark to the
+  next is a single cell, so the second row and any between them aren't counted.
 - **Lengths aren't known.** Set `interrupted` to `yes` only where what follows is the rest of the
   program. If it starts again from the top, leave the mark off, and the new showing is counted by
   itself. With the mark, it would pass as the rest, for free.
+
+**In choosing what pays**
+- **The license that ends first pays even if it has no streaming terms.** The airing then opens no
+  window, though another license would have given one. Naming the other license cures that.
+- **A free repeat is always taken, so a longer repeat window can cause a breach.** A showing that would
+  have begun a new run, with new repeats, uses up a repeat of the old run, and later showings may then
+  need more runs than are left.
+- **When channels start together, name the license on the one whose name comes first,** such as TV1
+  before TV2. That row is counted first, so a name on the other alone doesn't decide who pays for it.
+- **A transmission across a renewal's midnight is unlicensed,** since all of it has to be within one
+  license's dates.
+
+**In breaks and simulcasts**
 - **A program that news moves to another channel isn't joined.** The second channel is counted as a
   showing of its own.
-- **A delayed channel costs a run** if it starts after the simulcast limit, while the first is still on.
-  A channel is still on during a break from which it resumes, and until its last resumed part ends.
+- **A delayed channel costs a run,** even under `one_run`, if it starts after the simulcast limit, while
+  the first is still on with the paid airing. A channel is still on during a break from which it resumes,
+  and until its last resumed part ends.
+- **A simulcast has to start while the airing is still on, however generous the limit.** With a limit of
+  60 minutes, a channel that's an hour behind is a simulcast of a 70-minute episode, but needs a run or a
+  repeat for a 50-minute one.
+- **A short row inside a break can be a simulcast.** Under `one_run` it is one if it starts within the
+  simulcast limit of the rest, even if it's over before the rest starts.
 - **Where two licenses wait for one rest, both count as on until it starts.** That happens when each has a
   cut-off part on the same channel, and the next row there names neither. It can cost a run that would
   otherwise be a free repeat. Naming the rest's license cures it.
-- **A short row inside a break can be a simulcast.** Under `one_run` it is one if it starts within the
-  simulcast limit of the rest, even if it's over before the rest starts.
-- **A transmission across a renewal's midnight is unlicensed,** since all of it has to be within one
-  license's dates.
 
 ## The library
 The folder src/ is a package that another project can add. With this project in a folder called runs,
@@ -199,6 +221,7 @@ fn main() {
 
 A log of 224,000 rows for 20,000 episodes takes one or two seconds and up to 460 MB. The time for one
 episode grows with the square of its runs: 5,000 take half a second, and 30,000 take 20 seconds.
+It grows with the episode's channels and repeats too.
 With a listing of 64,000 rows, `online` takes less time than `check`, or with `--schedule` about a third
 more.
 

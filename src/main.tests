@@ -1,4 +1,5 @@
 // These tests run the real main on a simulated machine, with the files in example/.
+import json { Json }
 import tasks
 import server/scenarios { CommandResult, run_command, start_command, write_file }
 
@@ -7,6 +8,7 @@ const log_csv: Str = embed "../example/log.csv"
 const schedule_csv: Str = embed "../example/schedule.csv"
 const online_csv: Str = embed "../example/online.csv"
 
+// The machine starts with the files in example/, and a test writes over those that it needs to.
 fn with_tool(scene: fn()) {
   files = [
     ("contracts.json", contracts_json),
@@ -15,6 +17,47 @@ fn with_tool(scene: fn()) {
     ("online.csv", online_csv),
   ]
   scenarios.run(main, autostart: false, files: files.map(x => (x.0, x.1.bytes)), scene)
+}
+
+// A contract as the desk enters it. A clause that's none is left out of the file.
+data Contract is Json {
+  id: Text = "A",
+  series: Text = "Jäätie",
+  episodes: List<Int> = [1, 2],
+  channels: List<Text> = ["TV1", "TV2"],
+  first_day: Text = "2027-01-01",
+  last_day: Text = "2027-12-31",
+  runs: Int,
+  free_repeats: Repeats? = none,
+  simulcast: Text? = none,
+  simulcast_within_minutes: Int? = none,
+  streaming: Streaming? = none,
+}
+
+data Repeats { count: Int, within_hours: Int }
+data Streaming { days: Int, opened_by: Text? = none, take_down_hours: Int? = none }
+
+const end_of_june: Str = "2027-06-30"
+const one_repeat: Repeats = Repeats { count: 1, within_hours: 48 }
+const thirty_days: Streaming = Streaming { days: 30 }
+
+fn write_contracts(contracts: [Contract]) { write_file("contracts.json", json.encode(contracts)) }
+
+// These three put the required headings above the rows, followed by any `extra` ones.
+fn write_log(rows: Str, extra: [Str] = []) {
+  write_csv("log.csv", "series,episode,channel,start,end,interrupted", extra, rows)
+}
+
+fn write_schedule(rows: Str, extra: [Str] = [], name: Str = "schedule.csv") {
+  write_csv(name, "series,episode,channel,start,end", extra, rows)
+}
+
+fn write_listing(rows: Str, extra: [Str] = []) {
+  write_csv("online.csv", "series,episode,opens,closes", extra, rows)
+}
+
+fn write_csv(name: Str, required: Str, extra: [Str], rows: Str) {
+  write_file(name, "{required}{extra.map(heading => ",{heading}").join("")}\n{rows}")
 }
 
 fn refused(message: Str) -> CommandResult {
@@ -133,25 +176,31 @@ test "each command needs a log that says what was interrupted" with scenarios {
   })
 }
 
-const catalog_json: Str = """
-  [\{"id": "C", "series": "Sorjonen", "episodes": [1, 2], "channels": ["TV1"], "runs": 1,
-    "first_day": "2027-01-01", "last_day": "2027-03-01", "streaming": \{"days": 7}},
-   \{"id": "B", "series": "Sorjonen", "episodes": [1], "channels": ["TV1"], "runs": 3,
-    "first_day": "2027-01-01", "last_day": "2027-06-30", "streaming": \{"days": 1}},
-   \{"id": "A", "series": "karppi", "episodes": [1], "channels": ["TV1"], "runs": 2,
-    "first_day": "2027-01-01", "last_day": "2027-12-31", "streaming": \{"days": 2}}]
-  """
-
-const catalog_csv: Str = """
-  series,episode,channel,start,end,interrupted
-  Sorjonen,1,TV1,2027-02-25 21:00,2027-02-25 22:00,
-  Sorjonen,1,TV1,2027-02-26 21:00,2027-02-26 22:00,
-  Karppi,1,TV1,2027-02-27 21:00,2027-02-27 22:00,
-  """
-
 fn write_catalog() {
-  write_file("catalog.json", catalog_json)
-  write_file("catalog.csv", catalog_csv)
+  on_tv1 = Contract { series: "Sorjonen", episodes: [1], channels: ["TV1"], runs: 1 }
+  log = """
+    Sorjonen,1,TV1,2027-02-25 21:00,2027-02-25 22:00,
+    Sorjonen,1,TV1,2027-02-26 21:00,2027-02-26 22:00,
+    Karppi,1,TV1,2027-02-27 21:00,2027-02-27 22:00,
+    """
+  write_contracts([
+    Contract {
+      ..on_tv1,
+      id: "C",
+      episodes: [1, 2],
+      last_day: "2027-03-01",
+      streaming: Streaming { days: 7 },
+    },
+    Contract {
+      ..on_tv1,
+      id: "B",
+      last_day: end_of_june,
+      runs: 3,
+      streaming: Streaming { days: 1 },
+    },
+    Contract { ..on_tv1, series: "karppi", runs: 2, streaming: Streaming { days: 2 } },
+  ])
+  write_log(log)
 }
 
 test "every license of every series is listed, by series" with scenarios {
@@ -172,16 +221,16 @@ test "every license of every series is listed, by series" with scenarios {
     """
   with_tool(() => {
     write_catalog()
-    expect run_command("left catalog.json catalog.csv --today 2027-03-02")
+    expect run_command("left contracts.json log.csv --today 2027-03-02")
       == CommandResult { stdout: left }
-    expect run_command("streaming catalog.json catalog.csv") == CommandResult { stdout: streamed }
-    expect run_command("log catalog.json catalog.csv").exit_code == 0
+    expect run_command("streaming contracts.json log.csv") == CommandResult { stdout: streamed }
+    expect run_command("log contracts.json log.csv").exit_code == 0
   })
 }
 
 // The simulated clock starts on 2027-03-01, just after 11:00 in Finland.
 test "without --today, runs lapse at midnight in Finland" with scenarios {
-  left = "left catalog.json catalog.csv"
+  left = "left contracts.json log.csv"
   with_tool(() => {
     write_catalog()
     scenarios.move_clock(12h + 30m)
@@ -222,22 +271,16 @@ test "a reader that goes away ends the tool with 141" with scenarios {
   })
 }
 
-// A has one run on TV1 or TV2. B ends later, and has one on TV1.
-const wide_a: Str =
-  `"episodes": [1], "channels": ["TV1", "TV2"], "runs": 1, "streaming": {"days": 7}`
+// Two licenses for one episode, of which A ends first.
+const wide_a: Contract = Contract { episodes: [1], last_day: end_of_june, runs: 1 }
+const narrow_a: Contract = Contract { ..wide_a, channels: ["TV1"] }
+const wide_b: Contract = Contract { id: "B", episodes: [1], runs: 1 }
+const narrow_b: Contract = Contract { ..wide_b, channels: ["TV1"] }
 
-const narrow_b: Str = `"episodes": [1], "channels": ["TV1"], "runs": 1, "streaming": {"days": 30}`
-
-// Writes c.json, in which A ends in June and B in December, and a log with a license column.
-fn write_overlapping(a_terms: Str, b_terms: Str, rows: Str) {
-  both = `"series": "Jäätie", "first_day": "2027-01-01"`
-  write_file(
-    "c.json",
-    "[\{\"id\": \"A\", {both}, \"last_day\": \"2027-06-30\", {a_terms}},"
-      + "\{\"id\": \"B\", {both}, \"last_day\": \"2027-12-31\", {b_terms}}]",
-  )
-  write_file("log.csv", "series,episode,channel,start,end,interrupted,license\n{rows}")
-}
+const wide_then_narrow: List<Contract> = [
+  Contract { ..wide_a, streaming: Streaming { days: 7 } },
+  Contract { ..narrow_b, streaming: thirty_days },
+]
 
 test "naming the license of an earlier row leaves the other's run for a later one" with scenarios {
   rows = """
@@ -257,16 +300,15 @@ test "naming the license of an earlier row leaves the other's run for a later on
 
     """
   with_tool(() => {
-    write_overlapping(wide_a, narrow_b, rows)
-    expect run_command("log c.json log.csv") == CommandResult { stdout: counted }
-    expect run_command("streaming c.json log.csv") == CommandResult { stdout: streamed }
+    write_contracts(wide_then_narrow)
+    write_log(rows, ["license"])
+    expect run_command("log contracts.json log.csv") == CommandResult { stdout: counted }
+    expect run_command("streaming contracts.json log.csv") == CommandResult { stdout: streamed }
   })
 }
 
 test "rows that name nothing join, resume and repeat a named row's airing" with scenarios {
-  a = `"episodes": [1], "channels": ["TV1"], "runs": 1`
-  b = `"episodes": [1], "channels": ["TV1", "TV2"], "runs": 1, "simulcast": "one_run", `
-    + `"free_repeats": {"count": 1, "within_hours": 48}`
+  b = Contract { ..wide_b, simulcast: "one_run", free_repeats: one_repeat }
   rows = """
     Jäätie,1,TV1,2027-01-04 21:00,2027-01-04 21:20,yes,b
     Jäätie,1,TV2,2027-01-04 21:00,2027-01-04 21:50,,
@@ -284,14 +326,14 @@ test "rows that name nothing join, resume and repeat a named row's airing" with 
 
     """
   with_tool(() => {
-    write_overlapping(a, b, rows)
-    expect run_command("log c.json log.csv") == CommandResult { stdout }
+    write_contracts([narrow_a, b])
+    write_log(rows, ["license"])
+    expect run_command("log contracts.json log.csv") == CommandResult { stdout }
   })
 }
 
 test "a named row that its license misses gets that license's reason" with scenarios {
-  a = `"episodes": [1], "channels": ["TV1"], "runs": 1`
-  b = `"episodes": [1, 2], "channels": ["TV1", "TV2"], "runs": 5`
+  b = Contract { ..wide_b, episodes: [1, 2], runs: 5 }
   rows = """
     Jäätie,1,TV1,2027-01-04 21:00,2027-01-04 21:50,,
     Jäätie,1,TV1,2027-02-01 21:00,2027-02-01 21:50,,A
@@ -316,15 +358,15 @@ test "a named row that its license misses gets that license's reason" with scena
 
     """
   with_tool(() => {
-    write_overlapping(a, b, rows)
-    expect run_command("left c.json log.csv --today 2027-08-01")
+    write_contracts([narrow_a, b])
+    write_log(rows, ["license"])
+    expect run_command("left contracts.json log.csv --today 2027-08-01")
       == CommandResult { exit_code: 1, stdout }
   })
 }
 
 test "a named row doesn't take another license's free repeat" with scenarios {
-  b = `"episodes": [1], "channels": ["TV1"], "runs": 1`
-  a = b + `, "free_repeats": {"count": 1, "within_hours": 48}`
+  a = Contract { ..narrow_a, free_repeats: one_repeat }
   rows = """
     Jäätie,1,TV1,2027-01-04 21:00,2027-01-04 21:50,,
     Jäätie,1,TV1,2027-01-05 14:00,2027-01-05 14:50,,B
@@ -340,20 +382,19 @@ test "a named row doesn't take another license's free repeat" with scenarios {
 
     """
   with_tool(() => {
-    write_overlapping(a, b, rows)
-    expect run_command("log c.json log.csv") == CommandResult { exit_code: 1, stdout }
+    write_contracts([a, narrow_b])
+    write_log(rows, ["license"])
+    expect run_command("log contracts.json log.csv") == CommandResult { exit_code: 1, stdout }
   })
 }
 
 test "a schedule may name licenses, but that frees no run which the log has spent" with scenarios {
-  headings = "series,episode,channel,start,end,interrupted\n"
   both = """
     License;series;episode;channel;start;end
     B;Jäätie;1;TV1;2027-01-04 21:00;2027-01-04 21:50
     ;Jäätie;1;TV2;2027-03-01 21:00;2027-03-01 21:50
     """
   march = """
-    series,episode,channel,start,end,license
     Jäätie,1,TV2,2027-03-01 21:00,2027-03-01 21:50,A
     """
   stdout = """
@@ -363,20 +404,21 @@ test "a schedule may name licenses, but that frees no run which the log has spen
 
     """
   with_tool(() => {
-    write_overlapping(wide_a, narrow_b, "")
-    write_file("log.csv", headings)
+    write_contracts(wide_then_narrow)
+    write_log("")
     write_file("plan.csv", both)
-    expect run_command("check c.json log.csv plan.csv") == CommandResult { stdout: "no breaches\n" }
+    expect run_command("check contracts.json log.csv plan.csv")
+      == CommandResult { stdout: "no breaches\n" }
 
-    write_file("log.csv", "{headings}Jäätie,1,TV1,2027-01-04 21:00,2027-01-04 21:50,\n")
-    write_file("plan.csv", march)
-    expect run_command("check c.json log.csv plan.csv") == CommandResult { exit_code: 1, stdout }
+    write_log("Jäätie,1,TV1,2027-01-04 21:00,2027-01-04 21:50,\n")
+    write_schedule(march, ["license"], name: "plan.csv")
+    expect run_command("check contracts.json log.csv plan.csv")
+      == CommandResult { exit_code: 1, stdout }
   })
 }
 
 test "a row that names another license isn't the rest of a cut-off part" with scenarios {
-  a = `"episodes": [1], "channels": ["TV1", "TV2"], "runs": 2, "simulcast": "one_run"`
-  b = `"episodes": [1], "channels": ["TV1"], "runs": 1`
+  a = Contract { ..wide_a, runs: 2, simulcast: "one_run" }
   rows = """
     Jäätie,1,TV1,2027-01-04 21:00,2027-01-04 21:20,yes,
     Jäätie,1,TV1,2027-01-04 21:45,2027-01-04 22:15,,B
@@ -390,43 +432,28 @@ test "a row that names another license isn't the rest of a cut-off part" with sc
 
     """
   with_tool(() => {
-    write_overlapping(a, b, rows)
-    expect run_command("log c.json log.csv") == CommandResult { stdout }
+    write_contracts([a, narrow_b])
+    write_log(rows, ["license"])
+    expect run_command("log contracts.json log.csv") == CommandResult { stdout }
   })
 }
 
-fn jaatie_license(id: Str, first_day: Str, last_day: Str, terms: Str) -> Text {
-  """
-    \{"id": "{id}", "series": "Jäätie", "episodes": [1, 2], "channels": ["TV1", "TV2"],
-      "first_day": "{first_day}", "last_day": "{last_day}", {terms}}
-    """
-}
-
-fn spring_license(terms: Str) -> Text { jaatie_license("A", "2027-01-01", "2027-06-30", terms) }
-
-fn write_contracts(licenses: [Text]) { write_file("contracts.json", "[{licenses.join(",")}]") }
-
 test "online passes rows within their periods, whatever is unlicensed" with scenarios {
   log = """
-    series,episode,channel,start,end,interrupted
     Jäätie,1,TV1,2027-01-04 21:00,2027-01-04 21:50,
     Jäätie,1,TV2,2027-01-06 14:00,2027-01-06 14:50,
     Jäätie,2,Teema,2027-01-11 21:00,2027-01-11 21:50,
     """
   listing = """
-    series,episode,opens,closes
     Jäätie,1,2027-01-04 21:00,2027-02-05 14:00
     JÄÄTIE,1,2027-01-10 00:00,2027-01-20 00:00
     """
   with_tool(() => {
     write_contracts([
-      spring_license(
-        `"runs": 2, "streaming": {"days": 30}, `
-          + `"free_repeats": {"count": 1, "within_hours": 48}`
-      ),
+      Contract { last_day: end_of_june, runs: 2, free_repeats: one_repeat, streaming: thirty_days },
     ])
-    write_file("log.csv", log)
-    write_file("online.csv", listing)
+    write_log(log)
+    write_listing(listing)
     expect run_command("online contracts.json log.csv online.csv")
       == CommandResult { stdout: "no breaches\n" }
   })
@@ -434,12 +461,10 @@ test "online passes rows within their periods, whatever is unlicensed" with scen
 
 test "online lists what went up early, stayed up late or is never taken down" with scenarios {
   log = """
-    series,episode,channel,start,end,interrupted
     Jäätie,1,TV1,2027-01-04 21:00,2027-01-04 21:50,
     Jäätie,2,TV1,2027-06-20 21:00,2027-06-20 21:50,
     """
   listing = """
-    series,episode,opens,closes
     Jäätie,2,2027-06-20 21:00,2027-07-20 21:00
     Jäätie,1,2027-01-04 06:00,
     """
@@ -453,9 +478,9 @@ test "online lists what went up early, stayed up late or is never taken down" wi
 
     """
   with_tool(() => {
-    write_contracts([spring_license(`"runs": 2, "streaming": {"days": 30}`)])
-    write_file("log.csv", log)
-    write_file("online.csv", listing)
+    write_contracts([Contract { last_day: end_of_june, runs: 2, streaming: thirty_days }])
+    write_log(log)
+    write_listing(listing)
     expect run_command("online contracts.json log.csv online.csv")
       == CommandResult { exit_code: 1, stdout }
   })
@@ -463,13 +488,11 @@ test "online lists what went up early, stayed up late or is never taken down" wi
 
 test "online finds the gap between two windows, by the Finnish clock" with scenarios {
   log = """
-    series,episode,channel,start,end,interrupted
     Jäätie,1,TV1,2027-03-22 21:00,2027-03-22 21:50,
     Jäätie,1,Teema,2027-04-01 21:00,2027-04-01 21:50,
     Jäätie,1,TV2,2027-04-10 14:00,2027-04-10 14:50,
     """
   listing = """
-    series,episode,opens,closes
     Jäätie,1,2027-03-22T19:00+00:00,2027-04-17 14:00
     """
   stdout = """
@@ -479,9 +502,9 @@ test "online finds the gap between two windows, by the Finnish clock" with scena
 
     """
   with_tool(() => {
-    write_contracts([spring_license(`"runs": 2, "streaming": {"days": 7}`)])
-    write_file("log.csv", log)
-    write_file("online.csv", listing)
+    write_contracts([Contract { last_day: end_of_june, runs: 2, streaming: Streaming { days: 7 } }])
+    write_log(log)
+    write_listing(listing)
     expect run_command("online contracts.json log.csv online.csv")
       == CommandResult { exit_code: 1, stdout }
   })
@@ -490,13 +513,11 @@ test "online finds the gap between two windows, by the Finnish clock" with scena
 test "a listing's row may use a renewal that has aired, unless it names another license"
     with scenarios {
   log = """
-    series,episode,channel,start,end,interrupted,license
     Jäätie,1,TV1,2027-06-10 21:00,2027-06-10 21:50,,
     Jäätie,2,TV1,2027-06-11 21:00,2027-06-11 21:50,,
     Jäätie,1,TV1,2027-06-25 21:00,2027-06-25 21:50,,B
     """
   listing = """
-    series,episode,opens,closes,license
     Jäätie,1,2027-06-10 21:00,2027-07-25 21:00,
     Jäätie,2,2027-06-11 21:00,2027-07-11 21:00,
     Jäätie,1,2027-06-10 21:00,2027-07-10 21:00,a
@@ -513,11 +534,11 @@ test "a listing's row may use a renewal that has aired, unless it names another 
     """
   with_tool(() => {
     write_contracts([
-      spring_license(`"runs": 2, "streaming": {"days": 30}`),
-      jaatie_license("B", "2027-06-15", "2027-12-31", `"runs": 2, "streaming": {"days": 30}`),
+      Contract { last_day: end_of_june, runs: 2, streaming: thirty_days },
+      Contract { id: "B", first_day: "2027-06-15", runs: 2, streaming: thirty_days },
     ])
-    write_file("log.csv", log)
-    write_file("online.csv", listing)
+    write_log(log, ["license"])
+    write_listing(listing, ["license"])
     expect run_command("online contracts.json log.csv online.csv")
       == CommandResult { exit_code: 1, stdout }
   })
@@ -525,7 +546,6 @@ test "a listing's row may use a renewal that has aired, unless it names another 
 
 test "online says when there are no streaming rights, or no such license" with scenarios {
   log = """
-    series,episode,channel,start,end,interrupted
     Jäätie,1,TV1,2027-01-04 21:00,2027-01-04 21:50,
     """
   listing = """
@@ -543,8 +563,8 @@ test "online says when there are no streaming rights, or no such license" with s
 
     """
   with_tool(() => {
-    write_contracts([spring_license(`"runs": 2`)])
-    write_file("log.csv", log)
+    write_contracts([Contract { last_day: end_of_june, runs: 2 }])
+    write_log(log)
     write_file("online.csv", listing)
     expect run_command("online contracts.json log.csv online.csv")
       == CommandResult { exit_code: 1, stdout }
@@ -553,18 +573,16 @@ test "online says when there are no streaming rights, or no such license" with s
 
 test "a listing's row that closes as it opens is refused with its place" with scenarios {
   log = """
-    series,episode,channel,start,end,interrupted
     Jäätie,1,TV1,2027-01-04 21:00,2027-01-04 21:50,
     """
   listing = """
-    series,episode,opens,closes
     Jäätie,1,2027-01-04 21:00,2027-01-05 21:00
     Jäätie,1,2027-01-08 21:00,2027-01-08 21:00
     """
   with_tool(() => {
-    write_contracts([spring_license(`"runs": 1, "streaming": {"days": 30}`)])
-    write_file("log.csv", log)
-    write_file("online.csv", listing)
+    write_contracts([Contract { last_day: end_of_june, runs: 1, streaming: thirty_days }])
+    write_log(log)
+    write_listing(listing)
     expect run_command("online contracts.json log.csv online.csv")
       == refused("online.csv: line 3: closes has to be after opens")
   })
@@ -572,7 +590,6 @@ test "a listing's row that closes as it opens is refused with its place" with sc
 
 test "online ends a breach at the end of the calendar only if its row ends there" with scenarios {
   listing = """
-    series,episode,opens,closes
     Jäätie,2,2027-01-11 21:00,
     Jäätie,2,2027-01-11 21:00,9999-12-31 24:00
     """
@@ -583,9 +600,18 @@ test "online ends a breach at the end of the calendar only if its row ends there
     online.csv:3  Jäätie  2        2027-02-10 21:00  9999-12-31 24:00  window has closed
 
     """
+  endless = Contract {
+    episodes: [1, 2, 3],
+    last_day: "9999-12-31",
+    runs: 2,
+    free_repeats: Repeats { ..one_repeat, count: 2 },
+    simulcast: "one_run",
+    streaming: thirty_days,
+  }
+
   with_tool(() => {
-    write_file("contracts.json", contracts_json.replace("2027-06-30", "9999-12-31"))
-    write_file("online.csv", listing)
+    write_contracts([endless])
+    write_listing(listing)
     expect run_command("online contracts.json log.csv online.csv")
       == CommandResult { exit_code: 1, stdout }
   })
@@ -593,16 +619,13 @@ test "online ends a breach at the end of the calendar only if its row ends there
 
 test "a schedule opens windows, apart from its rows that would be unlicensed" with scenarios {
   log = """
-    series,episode,channel,start,end,interrupted
     Jäätie,1,TV1,2027-01-04 21:00,2027-01-04 21:50,
     """
   schedule = """
-    series,episode,channel,start,end
     Jäätie,1,TV2,2027-02-01 21:00,2027-02-01 21:50
     Jäätie,2,TV1,2027-06-14 21:00,2027-06-14 21:50
     """
   listing = """
-    series,episode,opens,closes
     Jäätie,1,2027-01-04 21:00,2027-03-03 21:00
     Jäätie,2,2027-06-14 21:00,2027-07-01 00:00
     """
@@ -619,10 +642,10 @@ test "a schedule opens windows, apart from its rows that would be unlicensed" wi
 
     """
   with_tool(() => {
-    write_contracts([spring_license(`"runs": 1, "streaming": {"days": 30}`)])
-    write_file("log.csv", log)
-    write_file("schedule.csv", schedule)
-    write_file("online.csv", listing)
+    write_contracts([Contract { last_day: end_of_june, runs: 1, streaming: thirty_days }])
+    write_log(log)
+    write_schedule(schedule)
+    write_listing(listing)
     expect run_command("online contracts.json log.csv online.csv --schedule schedule.csv")
       == CommandResult { exit_code: 1, stdout: breaches }
     expect run_command("streaming contracts.json log.csv --schedule schedule.csv")
@@ -643,10 +666,10 @@ test "a schedule gives the answer that its rows give in the log" with scenarios 
     Jäätie,1,TV1,2027-01-02 21:00,2027-01-02 21:50,
     """
   with_tool(() => {
-    write_file("plan.csv", "{log_csv.lines()[0]}\n{rows}")
+    write_schedule(rows, ["interrupted"])
     for command in planning_commands {
       write_file("log.csv", log_csv)
-      planned = run_command("{command} --schedule plan.csv")
+      planned = run_command("{command} --schedule schedule.csv")
       expect planned != run_command(command) and planned.stderr == ""
 
       write_file("log.csv", log_csv + rows)
@@ -668,30 +691,27 @@ test "a schedule is refused as in check" with scenarios {
   })
 }
 
-fn year_license(streaming: Str, clauses: Str = `"runs": 3`) -> Text {
-  jaatie_license("A", "2027-01-01", "2027-12-31", "{clauses}, \"streaming\": {streaming}")
-}
-
 const two_premieres: Str = """
-  series,episode,channel,start,end,interrupted
   Jäätie,1,TV1,2027-01-04 21:00,2027-01-04 21:50,
   Jäätie,2,TV1,2027-01-11 21:00,2027-01-11 21:50,
 
   """
 
-fn expect_streaming(licenses: [Text], log: Str, stdout: Text) {
+fn expect_streaming(contracts: [Contract], log: Str, stdout: Text) {
   with_tool(() => {
-    write_contracts(licenses)
-    write_file("log.csv", log)
+    write_contracts(contracts)
+    write_log(log)
     expect run_command("streaming contracts.json log.csv") == CommandResult { stdout }
   })
 }
 
 test "streaming adds take-down hours once to each period" with scenarios {
-  license = year_license(
-    `{"days": 30, "take_down_hours": 12}`,
-    `"runs": 3, "free_repeats": {"count": 1, "within_hours": 48}`,
-  )
+  license = Contract {
+    runs: 3,
+    free_repeats: one_repeat,
+    streaming: Streaming { days: 30, take_down_hours: 12 },
+  }
+
   log = "{two_premieres}Jäätie,1,TV1,2027-01-06 14:00,2027-01-06 14:50,\n"
   stdout = """
     series  episode  license  opens             closes
@@ -704,7 +724,6 @@ test "streaming adds take-down hours once to each period" with scenarios {
 
 test "streaming joins periods that take-down hours make touch" with scenarios {
   log = """
-    series,episode,channel,start,end,interrupted
     Jäätie,1,TV1,2027-01-04 21:00,2027-01-04 21:50,
     Jäätie,1,TV1,2027-01-12 09:00,2027-01-12 09:50,
     Jäätie,2,TV1,2027-01-11 21:00,2027-01-11 21:50,
@@ -717,13 +736,20 @@ test "streaming joins periods that take-down hours make touch" with scenarios {
     Jäätie  2        A        2027-01-19 10:00  2027-01-26 22:00
 
     """
-  expect_streaming([year_license(`{"days": 7, "take_down_hours": 12}`)], log, stdout)
+  expect_streaming(
+    [Contract { runs: 3, streaming: Streaming { days: 7, take_down_hours: 12 } }],
+    log,
+    stdout,
+  )
 }
 
 test "take-down hours are elapsed time across a clock change" with scenarios {
-  license = year_license(`{"days": 7, "take_down_hours": 12, "opened_by": "first_run"}`)
+  license = Contract {
+    runs: 3,
+    streaming: Streaming { days: 7, take_down_hours: 12, opened_by: "first_run" },
+  }
+
   log = """
-    series,episode,channel,start,end,interrupted
     Jäätie,1,TV1,2027-03-20 21:00,2027-03-20 21:50,
     Jäätie,1,TV1,2027-05-03 21:00,2027-05-03 21:50,
     Jäätie,2,TV1,2027-10-23 21:00,2027-10-23 21:50,
@@ -738,14 +764,17 @@ test "take-down hours are elapsed time across a clock change" with scenarios {
 }
 
 test "take-down hours belong to their own contract, and need days" with scenarios {
-  shared = `"series": "Jäätie", "first_day": "2027-01-01", "last_day": "2027-12-31", "runs": 3`
-  licenses = """
-    \{"id": "A", "episodes": [1], "channels": ["TV1"], {shared},
-      "streaming": \{"days": 7, "take_down_hours": 6}},
-    \{"id": "B", "episodes": [1], "channels": ["TV2"], {shared}, "streaming": \{"days": 7}},
-    \{"id": "C", "episodes": [2], "channels": ["TV1"], {shared},
-      "streaming": \{"days": 0, "take_down_hours": 48}}
-    """
+  on_tv1 = Contract { episodes: [1], channels: ["TV1"], runs: 3 }
+  licenses = [
+    Contract { ..on_tv1, streaming: Streaming { days: 7, take_down_hours: 6 } },
+    Contract { ..on_tv1, id: "B", channels: ["TV2"], streaming: Streaming { days: 7 } },
+    Contract {
+      ..on_tv1,
+      id: "C",
+      episodes: [2],
+      streaming: Streaming { days: 0, take_down_hours: 48 },
+    },
+  ]
   log = "{two_premieres}Jäätie,1,TV2,2027-02-01 21:00,2027-02-01 21:50,\n"
   stdout = """
     series  episode  license  opens             closes
@@ -753,17 +782,15 @@ test "take-down hours belong to their own contract, and need days" with scenario
     Jäätie  1        B        2027-02-01 21:00  2027-02-08 21:00
 
     """
-  expect_streaming([licenses], log, stdout)
+  expect_streaming(licenses, log, stdout)
 }
 
 test "online finds a breach only once the take-down hours are over" with scenarios {
   in_time = """
-    series,episode,opens,closes
     Jäätie,1,2027-01-04 21:00,2027-02-04 04:00
     Jäätie,2,2027-01-11 21:00,2027-02-11 09:00
     """
   late_and_early = """
-    series,episode,opens,closes
     Jäätie,1,2027-01-04 21:00,2027-02-05 04:00
     Jäätie,2,2027-01-11 15:00,2027-02-11 04:00
     """
@@ -775,13 +802,13 @@ test "online finds a breach only once the take-down hours are over" with scenari
 
     """
   with_tool(() => {
-    write_contracts([year_license(`{"days": 30, "take_down_hours": 12}`)])
-    write_file("log.csv", two_premieres)
-    write_file("online.csv", in_time)
+    write_contracts([Contract { runs: 3, streaming: Streaming { days: 30, take_down_hours: 12 } }])
+    write_log(two_premieres)
+    write_listing(in_time)
     expect run_command("online contracts.json log.csv online.csv")
       == CommandResult { stdout: "no breaches\n" }
 
-    write_file("online.csv", late_and_early)
+    write_listing(late_and_early)
     expect run_command("online contracts.json log.csv online.csv")
       == CommandResult { exit_code: 1, stdout }
   })
@@ -789,15 +816,12 @@ test "online finds a breach only once the take-down hours are over" with scenari
 
 test "a scheduled window gets its take-down hours" with scenarios {
   log = """
-    series,episode,channel,start,end,interrupted
     Jäätie,1,TV1,2027-01-04 21:00,2027-01-04 21:50,
     """
   schedule = """
-    series,episode,channel,start,end
     Jäätie,2,TV1,2027-01-11 21:00,2027-01-11 21:50
     """
   listing = """
-    series,episode,opens,closes
     Jäätie,2,2027-01-11 21:00,2027-01-19 04:00
     """
   stdout = """
@@ -807,10 +831,10 @@ test "a scheduled window gets its take-down hours" with scenarios {
 
     """
   with_tool(() => {
-    write_contracts([year_license(`{"days": 7, "take_down_hours": 6}`)])
-    write_file("log.csv", log)
-    write_file("schedule.csv", schedule)
-    write_file("online.csv", listing)
+    write_contracts([Contract { runs: 3, streaming: Streaming { days: 7, take_down_hours: 6 } }])
+    write_log(log)
+    write_schedule(schedule)
+    write_listing(listing)
     expect run_command("online contracts.json log.csv online.csv --schedule schedule.csv")
       == CommandResult { exit_code: 1, stdout }
   })
@@ -818,12 +842,10 @@ test "a scheduled window gets its take-down hours" with scenarios {
 
 test "streaming and online both end take-down hours with the license" with scenarios {
   log = """
-    series,episode,channel,start,end,interrupted
     Jäätie,1,TV1,2027-06-23 21:00,2027-06-23 21:50,
     Jäätie,2,TV1,2027-06-28 21:00,2027-06-28 21:50,
     """
   listing = """
-    series,episode,opens,closes
     Jäätie,1,2027-06-23 21:00,2027-07-01 04:00
     Jäätie,2,2027-06-28 21:00,2027-07-01 04:00
     """
@@ -841,9 +863,15 @@ test "streaming and online both end take-down hours with the license" with scena
 
     """
   with_tool(() => {
-    write_contracts([spring_license(`"runs": 1, "streaming": {"days": 7, "take_down_hours": 12}`)])
-    write_file("log.csv", log)
-    write_file("online.csv", listing)
+    write_contracts([
+      Contract {
+        last_day: end_of_june,
+        runs: 1,
+        streaming: Streaming { days: 7, take_down_hours: 12 },
+      },
+    ])
+    write_log(log)
+    write_listing(listing)
     expect run_command("streaming contracts.json log.csv") == CommandResult { stdout: streamed }
     expect run_command("online contracts.json log.csv online.csv")
       == CommandResult { exit_code: 1, stdout: breaches }
@@ -851,7 +879,7 @@ test "streaming and online both end take-down hours with the license" with scena
 }
 
 test "take-down hours that outlast the year 9999 grant streaming for good" with scenarios {
-  terms = `"runs": 1, "streaming": {"days": 1, "take_down_hours": 99999999999999}`
+  streaming = Streaming { days: 1, take_down_hours: 99_999_999_999_999 }
   stdout = """
     series  episode  license  opens             closes
     Jäätie  1        A        2027-01-04 21:00  9999-12-31 24:00
@@ -859,9 +887,9 @@ test "take-down hours that outlast the year 9999 grant streaming for good" with 
 
     """
   with_tool(() => {
-    write_contracts([jaatie_license("A", "2027-01-01", "9999-12-31", terms)])
-    write_file("log.csv", two_premieres)
-    write_file("online.csv", "series,episode,opens,closes\nJäätie,1,2027-01-04 21:00,\n")
+    write_contracts([Contract { last_day: "9999-12-31", runs: 1, streaming }])
+    write_log(two_premieres)
+    write_listing("Jäätie,1,2027-01-04 21:00,\n")
     expect run_command("streaming contracts.json log.csv") == CommandResult { stdout }
     expect run_command("online contracts.json log.csv online.csv")
       == CommandResult { stdout: "no breaches\n" }
@@ -871,18 +899,16 @@ test "take-down hours that outlast the year 9999 grant streaming for good" with 
 test "negative take-down hours are refused with their place" with scenarios {
   problem = `"[0].streaming.take_down_hours": must be at least 0, and not too large`
   with_tool(() => {
-    write_contracts([year_license(`{"days": 30, "take_down_hours": -1}`)])
-    write_file("log.csv", two_premieres)
+    write_contracts([Contract { runs: 3, streaming: Streaming { days: 30, take_down_hours: -1 } }])
+    write_log(two_premieres)
     expect run_command("streaming contracts.json log.csv") == refused("contracts.json: {problem}")
   })
 }
 
-fn repeat_license(clauses: Str) -> Text {
-  year_license(`{"days": 30}`, clauses + `, "free_repeats": {"count": 1, "within_hours": 48}`)
-}
-
-fn write_log(rows: Str) {
-  write_file("log.csv", "series,episode,channel,start,end,interrupted\n{rows}")
+const run_and_repeat: Contract = Contract {
+  runs: 1,
+  free_repeats: one_repeat,
+  streaming: thirty_days,
 }
 
 test "a news break doesn't make a delayed channel a free repeat" with scenarios {
@@ -915,7 +941,7 @@ test "a news break doesn't make a delayed channel a free repeat" with scenarios 
 
     """
   with_tool(() => {
-    write_contracts([repeat_license(`"runs": 1`).replace("[1, 2]", "[1, 2, 3, 4]")])
+    write_contracts([Contract { ..run_and_repeat, episodes: [1, 2, 3, 4] }])
     write_log(rows)
     expect run_command("log contracts.json log.csv") == CommandResult { exit_code: 1, stdout }
   })
@@ -948,11 +974,10 @@ test "a channel that starts during a break counts as the contract says" with sce
     log.csv:11  2027-01-12 22:20  TV1      Kotiranta  2        B run 1: resumed
 
     """
-  kotiranta = repeat_license(`"runs": 2, "simulcast": "one_run"`)
-    .replace(`"A"`, `"B"`)
-    .replace("Jäätie", "Kotiranta")
+  jaatie = Contract { ..run_and_repeat, runs: 2 }
+  kotiranta = Contract { ..jaatie, id: "B", series: "Kotiranta", simulcast: "one_run" }
   with_tool(() => {
-    write_contracts([repeat_license(`"runs": 2`), kotiranta])
+    write_contracts([jaatie, kotiranta])
     write_log(rows)
     expect run_command("log contracts.json log.csv") == CommandResult { stdout }
   })
@@ -964,7 +989,6 @@ test "check finds a channel that's planned for during a resumed part" with scena
     Jäätie,1,TV1,2027-01-04 21:30,2027-01-04 22:40,
     """
   schedule = """
-    series,episode,channel,start,end,interrupted
     Jäätie,1,TV2,2027-01-04 22:00,2027-01-04 23:30,
     Jäätie,1,TV2,2027-01-05 14:00,2027-01-05 15:30,
     """
@@ -975,9 +999,9 @@ test "check finds a channel that's planned for during a resumed part" with scena
 
     """
   with_tool(() => {
-    write_contracts([repeat_license(`"runs": 1, "simulcast": "one_run"`)])
+    write_contracts([Contract { ..run_and_repeat, simulcast: "one_run" }])
     write_log(rows)
-    write_file("schedule.csv", schedule)
+    write_schedule(schedule, ["interrupted"])
     expect run_command("check contracts.json log.csv schedule.csv")
       == CommandResult { exit_code: 1, stdout }
   })
@@ -985,11 +1009,10 @@ test "check finds a channel that's planned for during a resumed part" with scena
 
 test "an option that's given twice is refused by its name" with scenarios {
   with_tool(() => {
-    write_contracts([repeat_license(`"runs": 1`)])
+    write_contracts([run_and_repeat])
     write_log("")
-    headings = "series,episode,channel,start,end\n"
-    write_file("feb.csv", headings + "Jäätie,1,TV1,2027-02-01 21:00,2027-02-01 21:50")
-    write_file("apr.csv", headings + "Jäätie,1,TV1,2027-04-01 21:00,2027-04-01 21:50")
+    write_schedule("Jäätie,1,TV1,2027-02-01 21:00,2027-02-01 21:50", name: "feb.csv")
+    write_schedule("Jäätie,1,TV1,2027-04-01 21:00,2027-04-01 21:50", name: "apr.csv")
     write_listing("Jäätie,1,2027-04-01 21:00,2027-04-20 21:00")
 
     for command in planning_commands {
@@ -1005,10 +1028,6 @@ test "an option that's given twice is refused by its name" with scenarios {
       )
     }
   })
-}
-
-fn write_listing(rows: Str) {
-  write_file("online.csv", "series,episode,opens,closes\n{rows}")
 }
 
 fn expect_twice(option: Str, result: CommandResult) {
@@ -1035,7 +1054,7 @@ test "a file with semicolons is read, though a note has lines with commas" with 
 
     """
   with_tool(() => {
-    write_contracts([repeat_license(`"runs": 1`)])
+    write_contracts([run_and_repeat])
     write_file("log.csv", log)
     expect run_command("log contracts.json log.csv") == CommandResult { stdout: counted }
 
@@ -1056,7 +1075,7 @@ test "a fraction of a second is no breach" with scenarios {
     Jäätie,2,2027-01-11 21:00:00.123456,2027-02-10 21:00:00.123456
     """
   with_tool(() => {
-    write_contracts([repeat_license(`"runs": 1`)])
+    write_contracts([run_and_repeat])
     write_log(log)
     write_listing(listing)
     expect run_command("online contracts.json log.csv online.csv")
@@ -1077,7 +1096,7 @@ test "a fraction of a second is dropped, and never rounded" with scenarios {
 
     """
   with_tool(() => {
-    write_contracts([repeat_license(`"runs": 1`)])
+    write_contracts([run_and_repeat])
     write_log("Jäätie,1,TV1,2027-01-04 21:00:07.960,2027-01-04 21:50,")
     write_listing(listing)
     expect run_command("online contracts.json log.csv online.csv")

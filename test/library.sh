@@ -71,6 +71,10 @@ fn main() {
   text = "series,episode,opens,closes\nS,1,2027-01-04 20:00,2027-01-05 00:00"
   rows = log_files.parse_listing(text, "web") + [built]
   for breach in listings.check(forecast.ledger, rows) { Console.print(breach.reason.label) }
+
+  _ = ledgers.fold(bought, [sent, sent]) catch ledgers.Conflict(conflict) {
+    if conflict == ledgers.Conflict.overlap(sent, sent) { Console.print("{conflict}") }
+  }
 }
 END
 stet run > out
@@ -78,4 +82,5 @@ expect_output 'new run
 2027-01-05 23:00
 no runs left
 not aired yet
-window has closed'
+window has closed
+first and first both have S episode 1 on TV1 at 2027-01-04 21:00'

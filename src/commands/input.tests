@@ -190,3 +190,49 @@ test "a fraction of a second is dropped, and never rounded" with scenarios {
       == CommandResult { exit_code: 1, stdout }
   })
 }
+
+test "a schedule's row that overlaps a logged one is refused" with scenarios {
+  with_tool(() => {
+    write_contracts([Contract { episodes: [1], runs: 2 }])
+    write_log("Jäätie,1,TV1,2027-01-04 21:00,2027-01-04 21:50,")
+    write_schedule("Jäätie,1,TV1,2027-01-04 21:49,2027-01-04 22:39")
+    expect run_command("check contracts.json log.csv schedule.csv") == refused(
+      "log.csv:2 and schedule.csv:2 both have Jäätie episode 1 on TV1 at 2027-01-04 21:49"
+    )
+  })
+}
+
+test "a no-break space inside a name makes another series" with scenarios {
+  log = """
+    Uusi päivä,1,TV1,2027-01-04 21:00,2027-01-04 21:50,
+    Uusi\u{a0}päivä,2,TV1,2027-01-11 21:00,2027-01-11 21:50,
+    """
+  stdout = """
+    row        start             channel  series      episode  counted as
+    log.csv:2  2027-01-04 21:00  TV1      Uusi päivä  1        A run 1: new run
+    log.csv:3  2027-01-11 21:00  TV1      Uusi\u{a0}päivä  2        UNLICENSED: no license has this episode
+
+    """
+  with_tool(() => {
+    write_contracts([Contract { series: "Uusi päivä", runs: 1 }])
+    write_log(log)
+    expect run_command("log contracts.json log.csv") == CommandResult { exit_code: 1, stdout }
+  })
+}
+
+test "lone ditto marks in two notes make the second row part of the first note" with scenarios {
+  log = """
+    Jäätie,1,TV1,2027-01-04 21:00,2027-01-04 21:50,,"
+    Jäätie,2,TV1,2027-01-11 21:00,2027-01-11 21:50,,"
+    """
+  stdout = """
+    row        start             channel  series  episode  counted as
+    log.csv:2  2027-01-04 21:00  TV1      Jäätie  1        A run 1: new run
+
+    """
+  with_tool(() => {
+    write_contracts([Contract { runs: 1 }])
+    write_log(log, ["note"])
+    expect run_command("log contracts.json log.csv") == CommandResult { stdout }
+  })
+}

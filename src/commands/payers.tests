@@ -1,8 +1,8 @@
-// Which license pays, with and without a name on the row.
+// Which license and run pay for a row, with and without a name on it.
 import server/scenarios { CommandResult, run_command, write_file }
 import ../main {
-  Contract, Streaming, end_of_june, one_repeat, thirty_days, with_tool, write_contracts, write_log,
-  write_schedule,
+  Contract, Repeats, Streaming, end_of_june, one_repeat, thirty_days, with_tool, write_contracts,
+  write_listing, write_log, write_schedule,
 }
 
 // Two licenses for one episode, of which A ends first.
@@ -168,6 +168,85 @@ test "a row that names another license isn't the rest of a cut-off part" with sc
   with_tool(() => {
     write_contracts([a, narrow_b])
     write_log(rows, ["license"])
+    expect run_command("log contracts.json log.csv") == CommandResult { stdout }
+  })
+}
+
+test "under a misspelled heading, a license without streaming terms pays" with scenarios {
+  stdout = """
+    1 breach:
+    row           series  episode  from              until             reason
+    online.csv:2  Jäätie  1        2027-01-04 21:00  2027-02-03 21:00  not aired yet
+
+    """
+  with_tool(() => {
+    write_contracts([wide_a, Contract { ..wide_b, streaming: thirty_days }])
+    write_log("Jäätie,1,TV1,2027-01-04 21:00,2027-01-04 21:50,,B", [
+      each("licence", "license\u{a0}"),
+    ])
+    write_listing("Jäätie,1,2027-01-04 21:00,2027-02-03 21:00")
+    expect run_command("online contracts.json log.csv online.csv")
+      == CommandResult { exit_code: 1, stdout }
+  })
+}
+
+test "a free repeat is always taken, so a longer window can cause a breach" with scenarios {
+  jaatie = Contract { episodes: [1], runs: 2, free_repeats: Repeats { count: 2, within_hours: 24 } }
+  kotiranta = Contract {
+    ..jaatie,
+    id: "B",
+    series: "Kotiranta",
+    free_repeats: Repeats { count: 2, within_hours: 48 },
+  }
+
+  log = """
+    Jäätie,1,TV1,2027-01-04 21:00,2027-01-04 21:50,
+    Kotiranta,1,TV1,2027-01-05 21:00,2027-01-05 21:50,
+    """
+  schedule = """
+    series|episode|channel|start|end
+    Jäätie|1|TV1|2027-01-06 14:00|2027-01-06 14:50
+    Jäätie|1|TV1|2027-01-06 22:00|2027-01-06 22:50
+    Jäätie|1|TV2|2027-01-06 22:00|2027-01-06 22:50
+    Kotiranta|1|TV1|2027-01-07 14:00|2027-01-07 14:50
+    Kotiranta|1|TV1|2027-01-07 22:00|2027-01-07 22:50
+    Kotiranta|1|TV2|2027-01-07 22:00|2027-01-07 22:50
+    """
+  stdout = """
+    1 breach:
+    row             start             channel  series     episode  reason
+    schedule.csv:7  2027-01-07 22:00  TV2      Kotiranta  1        no runs left
+
+    """
+  with_tool(() => {
+    write_contracts([jaatie, kotiranta])
+    write_log(log)
+    write_file("schedule.csv", schedule)
+    expect run_command("check contracts.json log.csv schedule.csv")
+      == CommandResult { exit_code: 1, stdout }
+  })
+}
+
+test "of channels that start together, the first by name chooses the license" with scenarios {
+  a = Contract { channels: ["TV1"], last_day: end_of_june, runs: 1 }
+  b = Contract { id: "B", runs: 1, simulcast: "one_run" }
+  log = """
+    Jäätie,1,TV2,2027-01-04 21:00,2027-01-04 21:50,,B
+    Jäätie,1,TV1,2027-01-04 21:00,2027-01-04 21:50,,
+    Jäätie,2,TV2,2027-01-11 21:00,2027-01-11 21:50,,
+    Jäätie,2,TV1,2027-01-11 21:00,2027-01-11 21:50,,B
+    """
+  stdout = """
+    row        start             channel  series  episode  counted as
+    log.csv:3  2027-01-04 21:00  TV1      Jäätie  1        A run 1: new run
+    log.csv:2  2027-01-04 21:00  TV2      Jäätie  1        B run 1: new run
+    log.csv:5  2027-01-11 21:00  TV1      Jäätie  2        B run 1: new run
+    log.csv:4  2027-01-11 21:00  TV2      Jäätie  2        B run 1: simulcast
+
+    """
+  with_tool(() => {
+    write_contracts([a, b])
+    write_log(log, ["license"])
     expect run_command("log contracts.json log.csv") == CommandResult { stdout }
   })
 }

@@ -3,7 +3,7 @@
 pub module
 
 import time { Date }
-import ./breaks { Break, is_in_time, is_next_under, may_follow }
+import ./breaks { Break, is_next_under, is_resumable_by, may_follow }
 import ./calendar { Period }
 import ./licenses { Terms }
 import ./names { Episode, Name }
@@ -67,7 +67,7 @@ pub spec fn Account.is_rest(self, each: Break, log: [Transmission]) -> Bool {
     })
     and every passed in log {
       if each.skips(passed, @license) {
-        is_in_time(each.cut, passed, @terms) and @copies_of(passed) == 0
+        is_resumable_by(each.cut, passed, @terms) and @copies_of(passed) == 0
       }
     }
 }
@@ -244,7 +244,7 @@ pub fn Account.wait_past(edit self, passed: Transmission, rest: Period) {
     @has_break(each)
       == ((old self).has_break(each)
         or (each.rest == rest
-          and is_in_time(each.cut, passed, @terms)
+          and is_resumable_by(each.cut, passed, @terms)
           and (old self).has_break(Break { cut: each.cut, rest: passed.on_air })))
   }
 

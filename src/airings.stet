@@ -3,7 +3,7 @@
 
 pub module
 
-import ./breaks { Break, is_in_time }
+import ./breaks { Break, comes_in_time, is_resumable_by }
 import ./calendar { Period }
 import ./licenses { Terms }
 import ./transmissions { Role, Transmission }
@@ -28,12 +28,7 @@ pub spec fn Airing.follows(self, terms: Terms) -> Bool {
   every i in 1..@transmissions.size {
     spec later = @transmissions[i]
     spec first = @transmissions[0]
-    spec is_resumed = any j in 0..i {
-      @transmissions[j].is_interrupted
-        and @transmissions[j].channel.key == later.channel.key
-        and 0s <= later.on_air.start - @transmissions[j].on_air.end <= terms.resume_within
-    }
-
+    spec is_resumed = any j in 0..i { is_resumable_by(@transmissions[j], later, terms) }
     spec is_simulcast = terms.simulcast is :one_run
       and later.channel.key != first.channel.key
       and (@is_with_first(later, terms) or @is_with_rest(later, terms))
@@ -50,12 +45,9 @@ pub spec fn Airing.counts_channels(self, terms: Terms) -> Bool {
 // The latest part on this channel was cut off, and the break since then is short enough.
 pub spec fn Airing.can_resume(self, next: Transmission, terms: Terms) -> Bool {
   any i, part in @transmissions {
-    part.channel.key == next.channel.key
-      and part.is_interrupted
-      and 0s <= next.on_air.start - part.on_air.end <= terms.resume_within
-      and every j in i + 1..@transmissions.size {
-        @transmissions[j].channel.key != next.channel.key
-      }
+    is_resumable_by(part, next, terms) and every j in i + 1..@transmissions.size {
+      @transmissions[j].channel.key != next.channel.key
+    }
   }
 }
 
@@ -109,18 +101,9 @@ pub fn Airing.accepts(self, next: Transmission, role: Role, terms: Terms) -> Boo
     :free_repeat | :new_run => false
   }
 
-  // Where the contract counts channels as one, a channel that starts at the same moment joins in.
-  claim if role is :simulcast
-      and terms.simulcast is :one_run
-      and terms.simulcast_within >= 0s
-      and next.on_air.start == @transmissions[0].on_air.start
-      and every sent in @transmissions { sent.channel.key != next.channel.key } {
-    result
-  }
-
   previous = @transmissions.find_last_where(sent => sent.channel.is_same(next.channel))
   match role {
-    :resumed => previous is some(at) and resumes(@transmissions[at], next.on_air, terms)
+    :resumed => previous is some(at) and comes_in_time(@transmissions[at], next.on_air, terms)
     :simulcast => previous is none
       and terms.simulcast is :one_run
       and (@starts_with_first(next, terms) or @starts_with_rest(next, terms))
@@ -163,7 +146,7 @@ pub fn Airing.wait_past(edit self, passed: Transmission, rest: Period, terms: Te
     @breaks.has(each)
       == ((old @breaks).has(each)
         or (each.rest == rest
-          and is_in_time(each.cut, passed, terms)
+          and is_resumable_by(each.cut, passed, terms)
           and (old @breaks).has(Break { cut: each.cut, rest: passed.on_air })))
   }
 
@@ -176,11 +159,7 @@ pub fn Airing.wait_past(edit self, passed: Transmission, rest: Period, terms: Te
     }
   }
 
-  waiting = @breaks.filter(
-    each => each.rest == passed.on_air
-      and each.cut.channel.is_same(passed.channel)
-      and resumes(each.cut, each.rest, terms)
-  )
+  waiting = @breaks.filter(each => each.waits_for(passed, terms))
   @breaks.append(waiting.map(each => Break { cut: each.cut, rest }))
 }
 
@@ -189,7 +168,7 @@ pub fn Airing.starts_with_rest(self, next: Transmission, terms: Terms) -> Bool {
   claim result == @is_with_rest(next, terms)
 
   @breaks.any(
-    each => has_rest(each, terms)
+    each => each.resumes(terms)
       and each.cut.on_air.start < next.on_air.start
       and @is_simultaneous(each.rest, next.on_air.start, terms)
   )
@@ -200,7 +179,7 @@ pub fn Airing.is_first_channel_on(self, moment: Moment, terms: Terms) -> Bool {
 
   channel = @first().channel
   @transmissions.any(sent => moment < sent.on_air.end and sent.channel.is_same(channel))
-    or @breaks.any(each => lasts_until(each, moment, terms) and each.cut.channel.is_same(channel))
+    or @breaks.any(each => each.lasts_until(moment, terms) and each.cut.channel.is_same(channel))
 }
 
 fn Airing.starts_with_first(self, next: Transmission, terms: Terms) -> Bool {
@@ -213,20 +192,7 @@ fn Airing.is_simultaneous(self, part: Period, start: Moment, terms: Terms) -> Bo
   (start - part.start).abs() <= terms.simulcast_within
     and (start < part.end
       or @transmissions.any(sent => sent.on_air.start < start < sent.on_air.end)
-      or @breaks.any(each => each.cut.on_air.start < start and lasts_until(each, start, terms)))
-}
-
-// A break keeps its channel on until the rest starts. From then on the rest does, if it was joined.
-fn lasts_until(pause: Break, moment: Moment, terms: Terms) -> Bool {
-  moment <= pause.rest.start and has_rest(pause, terms)
-}
-
-fn has_rest(pause: Break, terms: Terms) -> Bool {
-  resumes(pause.cut, pause.rest, terms) and pause.rest.end <= terms.period.end
-}
-
-fn resumes(part: Transmission, rest: Period, terms: Terms) -> Bool {
-  part.is_interrupted and 0s <= rest.start - part.on_air.end <= terms.resume_within
+      or @breaks.any(each => each.cut.on_air.start < start and each.lasts_until(start, terms)))
 }
 
 fn break_after(cut: Transmission, rest: Period?) -> List<Break> {

@@ -1,5 +1,8 @@
-// Finds when each interrupted program is next on its channel. That has to be known ahead, since
-// another channel may start along with the rest of the program, and a moment sooner.
+// What a break in a program is, whether its rest comes in time, and how that rest is found.
+//
+// A rest has to be looked up ahead of the row that's being counted, for two reasons. Another
+// channel may start along with the rest, and a moment sooner. And a channel is still on during a
+// break from which it resumes, which holds its run's free repeats back.
 
 pub module
 
@@ -10,6 +13,43 @@ import ./transmissions { Transmission }
 
 // `rest` is when the episode is next on that channel, which may be too late to resume it.
 pub data Break { cut: Transmission, rest: Period }
+
+// The part was cut off, and `rest` starts within the contract's limit after it.
+pub spec fn is_in_time(cut: Transmission, rest: Period, terms: Terms) -> Bool {
+  cut.is_interrupted and 0s <= rest.start - cut.on_air.end <= terms.resume_within
+}
+
+// `later` is on the part's channel, and comes in time.
+pub spec fn is_resumable_by(cut: Transmission, later: Transmission, terms: Terms) -> Bool {
+  cut.channel.key == later.channel.key and is_in_time(cut, later.on_air, terms)
+}
+
+// The rest comes in time, and ends within the license's dates.
+pub spec fn Break.is_resumable(self, terms: Terms) -> Bool {
+  is_in_time(@cut, @rest, terms) and @rest.end <= terms.period.end
+}
+
+pub fn comes_in_time(cut: Transmission, rest: Period, terms: Terms) -> Bool {
+  claim result == is_in_time(cut, rest, terms)
+
+  cut.is_interrupted and 0s <= rest.start - cut.on_air.end <= terms.resume_within
+}
+
+pub fn Break.resumes(self, terms: Terms) -> Bool {
+  claim result == @is_resumable(terms)
+
+  comes_in_time(@cut, @rest, terms) and @rest.end <= terms.period.end
+}
+
+// A break keeps its channel on until the rest starts. From then on the rest does, if it was joined.
+pub fn Break.lasts_until(self, moment: Moment, terms: Terms) -> Bool {
+  moment <= @rest.start and @resumes(terms)
+}
+
+// This row is the break's rest, and comes in time.
+pub fn Break.waits_for(self, row: Transmission, terms: Terms) -> Bool {
+  @rest == row.on_air and @cut.channel.is_same(row.channel) and comes_in_time(@cut, @rest, terms)
+}
 
 // A log in order of time, with the position of the next row that has each one's episode and
 // channel.
@@ -32,13 +72,6 @@ pub spec fn may_follow(cut: Transmission, later: Transmission, license: Name) ->
   comes_after(cut, later) and not later.names_other_than(license)
 }
 
-// The rest comes in time, and ends within the license's dates.
-pub spec fn Break.is_resumable(self, terms: Terms) -> Bool {
-  @cut.is_interrupted
-    and 0s <= @rest.start - @cut.on_air.end <= terms.resume_within
-    and @rest.end <= terms.period.end
-}
-
 pub spec fn Break.skips(self, passed: Transmission, license: Name) -> Bool {
   may_follow(@cut, passed, license) and passed.on_air.start < @rest.start
 }
@@ -55,13 +88,6 @@ pub spec fn is_next_under(
     and every later in log {
       not may_follow(sent, later, license) or next.start <= later.on_air.start
     }
-}
-
-// The part is on the same channel as `passed`, which comes in time to resume it.
-pub spec fn is_in_time(cut: Transmission, passed: Transmission, terms: Terms) -> Bool {
-  cut.is_interrupted
-    and cut.channel.key == passed.channel.key
-    and 0s <= passed.on_air.start - cut.on_air.end <= terms.resume_within
 }
 
 pub spec fn are_in_order(log: [Transmission]) -> Bool {

@@ -5,7 +5,7 @@ pub module
 part proofs/ledgers
 
 import ./accounts { Account, Reason }
-import ./breaks { Break, Lookahead, are_in_order, is_in_time, is_next_under, slot_of }
+import ./breaks { Break, Lookahead, are_in_order, is_next_under, is_resumable_by, slot_of }
 import ./calendar { Period }
 import ./licenses { License }
 import ./names { Episode, EpisodeKey, Name }

@@ -3,7 +3,7 @@
 pub module
 
 import ./airings { Airing }
-import ./breaks { Break, is_in_time }
+import ./breaks { Break, is_resumable_by }
 import ./calendar { Period }
 import ./licenses { Terms }
 import ./proofs/repeats { Turn }
@@ -136,7 +136,7 @@ pub fn Run.wait_past(edit self, passed: Transmission, rest: Period, terms: Terms
     @has_break(each)
       == ((old self).has_break(each)
         or (each.rest == rest
-          and is_in_time(each.cut, passed, terms)
+          and is_resumable_by(each.cut, passed, terms)
           and (old self).has_break(Break { cut: each.cut, rest: passed.on_air })))
   }
 

@@ -61,7 +61,7 @@ proof fn is_up_to_after_waiting(
     after.has_break(each)
       == (before.has_break(each)
         or (each.rest == rest
-          and is_in_time(each.cut, log[at], before.terms)
+          and is_resumable_by(each.cut, log[at], before.terms)
           and before.has_break(Break { cut: each.cut, rest: log[at].on_air })))
   }
 

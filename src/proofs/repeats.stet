@@ -3,7 +3,7 @@
 // Throughout, `coming` is the rows that an account covers, and that have yet to be counted.
 import ../accounts { Account, is_covered }
 import ../airings { Airing }
-import ../breaks { Break, are_in_order, is_in_time, is_next_under, may_follow }
+import ../breaks { Break, are_in_order, is_next_under, is_resumable_by, may_follow }
 import ../calendar { Period }
 import ../licenses { Terms }
 import ../names { Name }
@@ -15,7 +15,7 @@ import ../transmissions { Transmission }
 // The row is the first to come on its channel, and is known as the rest of the latest part there.
 spec fn awaits(airing: Airing, row: Transmission, coming: [Transmission], terms: Terms) -> Bool {
   is_first_on_channel(row, coming) and any i, part in airing.transmissions {
-    is_in_time(part, row, terms)
+    is_resumable_by(part, row, terms)
       and airing.breaks.has(Break { cut: part, rest: row.on_air })
       and every j in i + 1..airing.transmissions.size {
         airing.transmissions[j].channel.key != row.channel.key
@@ -95,7 +95,7 @@ spec fn Turn.has_break_in(self, airing: Airing, cut: Transmission) -> Bool {
 // The row has gone elsewhere, and a part that was waiting for it now waits for the rest.
 spec fn Turn.passes_airing(self, before: Airing, after: Airing) -> Bool {
   after.transmissions == before.transmissions and every each in before.breaks {
-    spec was_waiting = each.rest == @next.on_air and is_in_time(each.cut, @next, @terms)
+    spec was_waiting = each.rest == @next.on_air and is_resumable_by(each.cut, @next, @terms)
     after.breaks.has(each) and (not was_waiting or @has_break_in(after, each.cut))
   }
 }

@@ -163,8 +163,16 @@ pub fn Airing.wait_past(edit self, passed: Transmission, rest: Period, terms: Te
   @breaks.append(waiting.map(each => Break { cut: each.cut, rest }))
 }
 
+// A delayed channel mustn't pass as a free repeat of this airing. Nor must a simultaneous one that
+// the contract counts by itself, even if the rest that it goes out with has gone to another
+// license.
+pub fn Airing.holds_back_repeat(self, next: Transmission, terms: Terms) -> Bool {
+  @is_first_channel_on(next.on_air.start, terms)
+    or (terms.simulcast is :per_channel and @starts_with_rest(next, terms))
+}
+
 // `next` may start a little before the rest does, but only after the part that was cut off started.
-pub fn Airing.starts_with_rest(self, next: Transmission, terms: Terms) -> Bool {
+fn Airing.starts_with_rest(self, next: Transmission, terms: Terms) -> Bool {
   claim result == @is_with_rest(next, terms)
 
   @breaks.any(
@@ -174,7 +182,7 @@ pub fn Airing.starts_with_rest(self, next: Transmission, terms: Terms) -> Bool {
   )
 }
 
-pub fn Airing.is_first_channel_on(self, moment: Moment, terms: Terms) -> Bool {
+fn Airing.is_first_channel_on(self, moment: Moment, terms: Terms) -> Bool {
   claim result == not @has_finished(moment, terms)
 
   channel = @first().channel

@@ -9,7 +9,7 @@ import ./licenses { Terms }
 import ./proofs/repeats { Turn }
 import ./transmissions { Role, Transmission }
 
-// The first airing opened the run, and the others are its free repeats.
+// The first airing is the paid one, and the others are its free repeats.
 pub type Run { pub readonly airings: List<Airing> } where airings.size > 0
 
 pub fn Run.new(take first: Transmission, rest: Period? = none) -> Run {
@@ -26,16 +26,16 @@ pub spec fn Run.has_break(self, wanted: Break) -> Bool {
   any airing in @airings { airing.breaks.has(wanted) }
 }
 
-// Every repeat is measured from the airing that opened the run, and never from another repeat.
+// Every repeat is measured from the start of the paid airing, and never from another repeat.
 pub spec fn Run.keeps_repeat_window(self, terms: Terms) -> Bool {
-  spec opening = @airings[0].transmissions[0].on_air
+  spec first = @airings[0].transmissions[0]
   @airings.size - 1 <= terms.free_repeats.count and every i in 1..@airings.size {
     spec start = @airings[i].transmissions[0].on_air.start
-    opening.end <= start and start - opening.start <= terms.free_repeats.window
+    first.on_air.end <= start and start - first.on_air.start <= terms.free_repeats.window
   }
 }
 
-// No repeat starts before the last part that the first channel has in the opening has ended.
+// No repeat starts before the last part that the first channel has in the paid airing has ended.
 pub spec fn Run.repeats_once_finished(self) -> Bool {
   spec paid = @airings[0].transmissions
   every part in paid {
@@ -45,13 +45,13 @@ pub spec fn Run.repeats_once_finished(self) -> Bool {
   }
 }
 
-// Where each channel counts by itself, one that goes out along with the opening is no part of this
-// run: neither a simulcast, nor a free repeat, nor a resumed part of either.
+// Where each channel counts by itself, one that starts during the first transmission is no part of
+// this run: neither a simulcast, nor a free repeat, nor a resumed part of either.
 pub spec fn Run.counts_channels(self, terms: Terms) -> Bool {
-  spec opening = @airings[0].transmissions[0]
+  spec first = @airings[0].transmissions[0]
   terms.simulcast is :one_run or every airing in @airings {
     every sent in airing.transmissions {
-      sent.channel.key == opening.channel.key or sent.on_air.start >= opening.on_air.end
+      sent.channel.key == first.channel.key or sent.on_air.start >= first.on_air.end
     }
   }
 }
@@ -71,12 +71,12 @@ pub spec fn Run.can_simulcast(self, next: Transmission, terms: Terms) -> Bool {
 }
 
 // The run has a free repeat left, and this starts within its window, once the first channel has
-// finished the opening. Where each channel counts by itself, it isn't along with a rest either.
+// finished the paid airing. Where each channel counts by itself, it isn't along with a rest either.
 pub spec fn Run.can_repeat(self, next: Transmission, terms: Terms) -> Bool {
-  spec opening = @airings[0].transmissions[0].on_air
+  spec first = @airings[0].transmissions[0]
   @airings.size <= terms.free_repeats.count
     and @airings[0].has_finished(next.on_air.start, terms)
-    and next.on_air.start - opening.start <= terms.free_repeats.window
+    and next.on_air.start - first.on_air.start <= terms.free_repeats.window
     and (terms.simulcast is :one_run or not @airings[0].is_with_rest(next, terms))
 }
 
@@ -152,14 +152,9 @@ pub fn Run.wait_past(edit self, passed: Transmission, rest: Period, terms: Terms
   for edit airing in @airings { airing.wait_past(passed, rest, terms) }
 }
 
-// A delayed channel mustn't pass as a free repeat. Nor must a simultaneous one that the contract
-// counts by itself, even if the rest that it goes out with has gone to another license.
 fn Run.has_free_repeat_for(self, next: Transmission, terms: Terms) -> Bool {
-  start = next.on_air.start
-  opening = @first().on_air
   repeats_used = @airings.size - 1
   repeats_used < terms.free_repeats.count
-    and start - opening.start <= terms.free_repeats.window
-    and not @airings[0].is_first_channel_on(start, terms)
-    and not (terms.simulcast is :per_channel and @airings[0].starts_with_rest(next, terms))
+    and next.on_air.start - @first().on_air.start <= terms.free_repeats.window
+    and not @airings[0].holds_back_repeat(next, terms)
 }

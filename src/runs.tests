@@ -5,7 +5,7 @@ fn repeats(count: Size) -> Terms {
   Terms { ..plain_terms(), free_repeats: FreeRepeats { count, window: 48h } }
 }
 
-test "a repeat is free from the end of the opening to the end of the window, on any channel" {
+test "a repeat is free from the end of the paid airing to the end of the window, on any channel" {
   run = Run(sent("TV1", 0h))
   expect run.accepts(sent(each("TV1", "TV2"), each(1h, 48h)), :free_repeat, repeats(1))
   expect not run.accepts(sent("TV2", each(0m, 59m, 48h + 1s)), :free_repeat, repeats(1))

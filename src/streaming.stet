@@ -74,7 +74,7 @@ pub fn periods(account: Account) -> List<Period> {
 
   terms = account.terms.streaming else return []
   license_end = account.terms.period.end
-  starts = openings(account, terms.opened_by)
+  starts = window_starts(account, terms.opened_by)
 
   // Each window opens with an airing, which is no earlier than its run.
   prove every start in starts {
@@ -93,7 +93,7 @@ pub fn periods(account: Account) -> List<Period> {
 }
 
 // A resumed part or a second channel is part of its airing, and opens nothing by itself.
-fn openings(account: Account, opener: Opener) -> List<Moment> {
+fn window_starts(account: Account, opener: Opener) -> List<Moment> {
   claim every start: Moment {
     result.has(start) == any r, run in account.runs {
       any a, airing in run.airings {

@@ -7,7 +7,7 @@ import ./breaks { Break, is_next_under, is_resumable_by, may_follow }
 import ./calendar { Period }
 import ./licenses { Terms }
 import ./names { Episode, Name }
-import ./proofs/repeats { Turn }
+import ./proofs/repeats { Turn, foresees_rests }
 import ./runs { Run }
 import ./transmissions { Role, Transmission }
 
@@ -86,7 +86,7 @@ pub spec fn Account.has_breaks_of(self, log: [Transmission]) -> Bool {
 }
 
 // Its breaks are the log's, and it has neither taken nor skipped a row from `at` on.
-pub spec fn Account.is_up_to(self, log: [Transmission], at: Int) -> Bool {
+pub spec fn Account.matches_past(self, log: [Transmission], at: Int) -> Bool {
   opaque
   @has_breaks_of(log) and every i, later in log {
     if i >= at {
@@ -94,6 +94,11 @@ pub spec fn Account.is_up_to(self, log: [Transmission], at: Int) -> Bool {
         and every each: Break { not (@has_break(each) and each.skips(later, @license)) }
     }
   }
+}
+
+// What holds of every account once the rows before `at` have been counted.
+pub spec fn Account.is_in_step(self, log: [Transmission], at: Int) -> Bool {
+  @matches_past(log, at) and foresees_rests(self, log, at)
 }
 
 pub spec fn Account.has_same_grant(self, other: Account) -> Bool {

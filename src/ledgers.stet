@@ -9,7 +9,7 @@ import ./breaks { Break, Lookahead, are_in_order, is_next_under, is_resumable_by
 import ./calendar { Period }
 import ./licenses { License }
 import ./names { Episode, EpisodeKey, Name }
-import ./proofs/repeats { Turn, is_ready, stays_ready }
+import ./proofs/repeats { Turn, still_foresees_rests }
 import ./transmissions { Role, Transmission }
 
 pub type Ledger {
@@ -129,10 +129,14 @@ pub spec fn Ledger.runs_used(self, license: License, episode: Name) -> Int {
 }
 
 pub spec fn runs_in(accounts: [Account], license: License, episode: Name) -> Int {
-  accounts.sum(account => if is_named(account, license, episode) { account.runs.size } else { 0 })
+  accounts.sum(account => if is_account_for(account, license, episode) {
+    account.runs.size
+  } else {
+    0
+  })
 }
 
-pub spec fn is_named(account: Account, license: License, episode: Name) -> Bool {
+pub spec fn is_account_for(account: Account, license: License, episode: Name) -> Bool {
   account.license.key == license.id.key
     and account.episode.series.key == license.series.key
     and account.episode.name.key == episode.key
@@ -168,15 +172,9 @@ pub spec fn Ledger.has_breaks_of(self, log: [Transmission]) -> Bool {
   }
 }
 
-pub spec fn Ledger.is_up_to(self, log: [Transmission], at: Int) -> Bool {
+pub spec fn Ledger.is_in_step(self, log: [Transmission], at: Int) -> Bool {
   every _, held in @accounts {
-    every account in held { account.is_up_to(log, at) }
-  }
-}
-
-pub spec fn Ledger.is_ready(self, log: [Transmission], at: Int) -> Bool {
-  every _, held in @accounts {
-    every account in held { is_ready(account, log, at) }
+    every account in held { account.is_in_step(log, at) }
   }
 }
 
@@ -250,8 +248,7 @@ pub fn fold(licenses: [License], transmissions: [Transmission]) -> Ledger fails 
       }
     }
 
-    invariant ledger.is_up_to(ordered, at)
-    invariant ledger.is_ready(ordered, at)
+    invariant ledger.is_in_step(ordered, at)
 
     // This is where the order of time matters.
     prove every sent in ordered[..at] { sent.on_air.start <= next.on_air.start }
@@ -265,7 +262,7 @@ pub fn fold(licenses: [License], transmissions: [Transmission]) -> Ledger fails 
   }
 
   prove every account: Account {
-    if account.is_up_to(ordered, ordered.size) { account.has_breaks_of(transmissions) }
+    if account.is_in_step(ordered, ordered.size) { account.has_breaks_of(transmissions) }
   } by {
     ignores_order(account, ordered, transmissions)
   }
@@ -384,8 +381,7 @@ fn Ledger.record(edit self, ahead: Lookahead, at: Int) {
     if are_complete(old @accounts, licenses) { are_complete(@accounts, licenses) }
   }
 
-  claim if (old self).is_up_to(ahead.log, at) { @is_up_to(ahead.log, at + 1) }
-  claim if (old self).is_ready(ahead.log, at) { @is_ready(ahead.log, at + 1) }
+  claim if (old self).is_in_step(ahead.log, at) { @is_in_step(ahead.log, at + 1) }
 
   // It's unlicensed just when no account in the whole ledger has room for it.
   claim if (old self).has_room_for(next) {
@@ -416,20 +412,7 @@ fn Ledger.record(edit self, ahead: Lookahead, at: Int) {
     }
   }
 
-  prove every account: Account {
-    if account.is_up_to(ahead.log, at) { account.is_up_to(ahead.log, at + 1) }
-  } by {
-    stays_up_to(account, ahead.log, at)
-  }
-
-  prove every account: Account {
-    if is_ready(account, ahead.log, at) and not account.can_resume(next) {
-      is_ready(account, ahead.log, at + 1)
-    }
-  } by {
-    stays_ready(account, ahead.log, at)
-  }
-
+  proof idle_accounts_stay_in_step(ahead.log, at)
   transmission = ahead.log[at]
   refusal: Reason? = if edit @accounts.get(transmission.episode.key()) is some(held) {
     charge(edit held, ahead, at)
@@ -482,33 +465,16 @@ fn charge(edit accounts: List<Account>, ahead: Lookahead, at: Int) -> Reason? {
   }
 
   claim every i in 0..accounts.size {
-    if (old accounts)[i].is_up_to(ahead.log, at) { accounts[i].is_up_to(ahead.log, at + 1) }
+    if (old accounts)[i].is_in_step(ahead.log, at) { accounts[i].is_in_step(ahead.log, at + 1) }
   }
 
-  claim every i in 0..accounts.size {
-    if is_ready((old accounts)[i], ahead.log, at) { is_ready(accounts[i], ahead.log, at + 1) }
-  }
-
-  prove every account in accounts {
-    if is_ready(account, ahead.log, at) and not account.can_resume(next) {
-      is_ready(account, ahead.log, at + 1)
-    }
-  } by {
-    stays_ready(account, ahead.log, at)
-  }
-
-  prove every account in accounts {
-    if account.is_up_to(ahead.log, at) { account.is_up_to(ahead.log, at + 1) }
-  } by {
-    stays_up_to(account, ahead.log, at)
-  }
-
+  proof idle_accounts_stay_in_step(ahead.log, at)
   row = ahead.log[at]
   (payer, role) = cheapest_place(accounts, row) else return nearest_miss(accounts, row)
   rest = if row.is_interrupted { ahead.next_under(at, accounts[payer].license) } else { none }
   spec before = accounts[payer]
   accounts[payer].add(row, role, rest)
-  proof is_up_to_after_adding(before, accounts[payer], ahead.log, at, rest)
+  proof matches_past_after_adding(before, accounts[payer], ahead.log, at, rest)
   spec turn = Turn { next: row, rest, terms: before.terms }
   proof repeats.account_grows(before, accounts[payer], turn, ahead.log, at)
   if role is :resumed { keep_waiting(edit accounts, payer, ahead, at) }
@@ -535,27 +501,21 @@ fn keep_waiting(edit accounts: List<Account>, payer: Int, ahead: Lookahead, at: 
     spec before = (old accounts)[i]
     if i == payer {
       identical(account, before)
-    } else if before.is_up_to(ahead.log, at) {
-      account.is_up_to(ahead.log, at + 1)
-    }
-  }
-
-  claim every i, account in accounts {
-    if i != payer and is_ready((old accounts)[i], ahead.log, at) {
-      is_ready(account, ahead.log, at + 1)
+    } else if before.is_in_step(ahead.log, at) {
+      account.is_in_step(ahead.log, at + 1)
     }
   }
 
   passed = ahead.log[at]
   for i, edit account in accounts {
     spec before = account
-    proof stays_up_to(account, ahead.log, at)
-    proof stays_ready(account, ahead.log, at)
+    proof still_matches_past(account, ahead.log, at)
+    proof still_foresees_rests(account, ahead.log, at)
     if i != payer
         and account.accepts(passed, :resumed)
         and ahead.next_under(at, account.license) is some(rest) {
       account.wait_past(passed, rest)
-      proof is_up_to_after_waiting(before, account, ahead.log, at, rest)
+      proof matches_past_after_waiting(before, account, ahead.log, at, rest)
       spec turn = Turn { next: passed, rest, terms: before.terms }
       proof repeats.account_waits(before, account, turn, ahead.log, at)
     }

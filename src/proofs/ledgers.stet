@@ -18,12 +18,25 @@ proof fn only_term<T: Exact>(items: [T], at: Int, term: fn(T) -> Int) {
   claim items.sum(term) == term(items[at])
 }
 
-proof fn stays_up_to(account: Account, log: [Transmission], at: Int) {
-  claim if account.is_up_to(log, at) { account.is_up_to(log, at + 1) }
+proof fn still_matches_past(account: Account, log: [Transmission], at: Int) {
+  claim if account.matches_past(log, at) { account.matches_past(log, at + 1) }
+}
+
+// An account that the row can't resume needn't change as the row is counted elsewhere.
+proof fn idle_accounts_stay_in_step(log: [Transmission], at: Int) {
+  require 0 <= at < log.size, are_in_order(log)
+  claim every account: Account {
+    if account.is_in_step(log, at) and not account.can_resume(log[at]) {
+      account.is_in_step(log, at + 1)
+    }
+  } by {
+    still_matches_past(account, log, at)
+    still_foresees_rests(account, log, at)
+  }
 }
 
 // `after` is the account as `Account.add` leaves it.
-proof fn is_up_to_after_adding(
+proof fn matches_past_after_adding(
   before: Account,
   after: Account,
   log: [Transmission],
@@ -43,11 +56,11 @@ proof fn is_up_to_after_adding(
     after.has_break(each) == (before.has_break(each) or (each.cut == log[at] and rest == each.rest))
   }
 
-  claim if before.is_up_to(log, at) { after.is_up_to(log, at + 1) }
+  claim if before.matches_past(log, at) { after.matches_past(log, at + 1) }
 }
 
 // `after` is the account as `Account.wait_past` leaves it.
-proof fn is_up_to_after_waiting(
+proof fn matches_past_after_waiting(
   before: Account,
   after: Account,
   log: [Transmission],
@@ -65,10 +78,10 @@ proof fn is_up_to_after_waiting(
           and before.has_break(Break { cut: each.cut, rest: log[at].on_air })))
   }
 
-  claim if before.is_up_to(log, at) { after.is_up_to(log, at + 1) }
+  claim if before.matches_past(log, at) { after.matches_past(log, at + 1) }
 }
 
 proof fn ignores_order(account: Account, ordered: [Transmission], log: [Transmission]) {
   require every sent: Transmission { ordered.has(sent) == log.has(sent) }
-  claim if account.is_up_to(ordered, ordered.size) { account.has_breaks_of(log) }
+  claim if account.matches_past(ordered, ordered.size) { account.has_breaks_of(log) }
 }

@@ -30,7 +30,7 @@ spec fn is_first_on_channel(row: Transmission, coming: [Transmission]) -> Bool {
 }
 
 // If a row could resume the airing, then it awaits the first on that channel.
-spec fn is_airing_ready(airing: Airing, coming: [Transmission], terms: Terms) -> Bool {
+spec fn airing_foresees(airing: Airing, coming: [Transmission], terms: Terms) -> Bool {
   opaque
   every later in coming {
     (every part in airing.transmissions {
@@ -43,10 +43,10 @@ spec fn is_airing_ready(airing: Airing, coming: [Transmission], terms: Terms) ->
 }
 
 // No row could resume two of its airings, or the first channel once there's been a repeat.
-spec fn is_run_ready(run: Run, coming: [Transmission], terms: Terms) -> Bool {
+spec fn run_foresees(run: Run, coming: [Transmission], terms: Terms) -> Bool {
   opaque
   run.repeats_once_finished()
-    and (every airing in run.airings { is_airing_ready(airing, coming, terms) })
+    and (every airing in run.airings { airing_foresees(airing, coming, terms) })
     and every later in coming {
       (every i, airing in run.airings {
         every j in 0..i {
@@ -59,8 +59,9 @@ spec fn is_run_ready(run: Run, coming: [Transmission], terms: Terms) -> Bool {
     }
 }
 
-// Each run is ready for the log's rows from `at` on, and none of those could resume two runs.
-pub spec fn is_ready(account: Account, log: [Transmission], at: Int) -> Bool {
+// Each run foresees its rests among the log's rows from `at` on, and none of those could resume two
+// runs.
+pub spec fn foresees_rests(account: Account, log: [Transmission], at: Int) -> Bool {
   opaque
 
   claim if result {
@@ -70,7 +71,7 @@ pub spec fn is_ready(account: Account, log: [Transmission], at: Int) -> Bool {
   spec coming = coming_from(account, log, at)
   spec terms = account.terms
   every i, run in account.runs {
-    is_run_ready(run, coming, terms) and every later in coming {
+    run_foresees(run, coming, terms) and every later in coming {
       every j in 0..i {
         not (run.can_resume(later, terms) and account.runs[j].can_resume(later, terms))
       }
@@ -185,26 +186,26 @@ spec fn Turn.has_looked_up(self, license: Name, log: [Transmission]) -> Bool {
 // Why it holds again afterwards, from an airing up to an account.
 
 proof fn airing_waits(before: Airing, after: Airing, turn: Turn, coming: [Transmission]) {
-  require is_airing_ready(before, [turn.next] + coming, turn.terms), turn.leads(coming)
+  require airing_foresees(before, [turn.next] + coming, turn.terms), turn.leads(coming)
   require turn.passes_airing(before, after)
   require not before.can_resume(turn.next, turn.terms) or turn.finds_rest(coming)
 
-  claim is_airing_ready(after, coming, turn.terms)
+  claim airing_foresees(after, coming, turn.terms)
 }
 
 proof fn airing_opens(airing: Airing, turn: Turn, coming: [Transmission]) {
   require turn.opens(airing), turn.leads(coming)
   require not turn.next.is_interrupted or turn.finds_rest(coming)
 
-  claim is_airing_ready(airing, coming, turn.terms)
+  claim airing_foresees(airing, coming, turn.terms)
 }
 
 proof fn airing_grows(before: Airing, after: Airing, turn: Turn, coming: [Transmission]) {
-  require is_airing_ready(before, [turn.next] + coming, turn.terms), turn.leads(coming)
+  require airing_foresees(before, [turn.next] + coming, turn.terms), turn.leads(coming)
   require turn.joins_airing(before, after)
   require not turn.next.is_interrupted or turn.finds_rest(coming)
 
-  claim is_airing_ready(after, coming, turn.terms)
+  claim airing_foresees(after, coming, turn.terms)
   claim every later in coming {
     later.channel.key == turn.next.channel.key
       or after.can_resume(later, turn.terms) == before.can_resume(later, turn.terms)
@@ -212,11 +213,11 @@ proof fn airing_grows(before: Airing, after: Airing, turn: Turn, coming: [Transm
 }
 
 proof fn run_waits(before: Run, after: Run, turn: Turn, coming: [Transmission]) {
-  require is_run_ready(before, [turn.next] + coming, turn.terms), turn.leads(coming)
+  require run_foresees(before, [turn.next] + coming, turn.terms), turn.leads(coming)
   require turn.passes_run(before, after)
   require not before.can_resume(turn.next, turn.terms) or turn.finds_rest(coming)
 
-  claim is_run_ready(after, coming, turn.terms)
+  claim run_foresees(after, coming, turn.terms)
   claim every later in coming {
     not after.can_resume(later, turn.terms)
       or (before.can_resume(later, turn.terms)
@@ -224,23 +225,23 @@ proof fn run_waits(before: Run, after: Run, turn: Turn, coming: [Transmission]) 
           or before.can_resume(turn.next, turn.terms)))
   }
 
-  prove every i, airing in after.airings { is_airing_ready(airing, coming, turn.terms) } by {
+  prove every i, airing in after.airings { airing_foresees(airing, coming, turn.terms) } by {
     airing_waits(before.airings[i], airing, turn, coming)
   }
 }
 
 proof fn run_grows(before: Run, after: Run, turn: Turn, coming: [Transmission]) {
-  require is_run_ready(before, [turn.next] + coming, turn.terms), turn.leads(coming)
+  require run_foresees(before, [turn.next] + coming, turn.terms), turn.leads(coming)
   require turn.joins_run(before, after)
   require not turn.next.is_interrupted or turn.finds_rest(coming)
 
-  claim is_run_ready(after, coming, turn.terms)
+  claim run_foresees(after, coming, turn.terms)
   claim every later in coming {
     later.channel.key == turn.next.channel.key
       or after.can_resume(later, turn.terms) == before.can_resume(later, turn.terms)
   }
 
-  prove every i, airing in after.airings { is_airing_ready(airing, coming, turn.terms) } by {
+  prove every i, airing in after.airings { airing_foresees(airing, coming, turn.terms) } by {
     if i == before.airings.size {
       airing_opens(airing, turn, coming)
     } else if airing == before.airings[i] {
@@ -280,13 +281,13 @@ pub proof fn account_waits(
   require turn.passes_account(before, after)
   require not before.can_resume(turn.next) or turn.has_looked_up(before.license, log)
 
-  claim if is_ready(before, log, at) { is_ready(after, log, at + 1) }
+  claim if foresees_rests(before, log, at) { foresees_rests(after, log, at + 1) }
 
-  if not is_ready(before, log, at) { return }
+  if not foresees_rests(before, log, at) { return }
   comes_first(before, turn, log, at)
   spec coming = coming_from(before, log, at + 1)
   prove every i, run in after.runs {
-    is_run_ready(run, coming, turn.terms) and every later in coming {
+    run_foresees(run, coming, turn.terms) and every later in coming {
       not run.can_resume(later, turn.terms) or before.runs[i].can_resume(later, turn.terms)
     }
   } by {
@@ -305,15 +306,15 @@ pub proof fn account_grows(
   require turn.joins_account(before, after)
   require not turn.next.is_interrupted or turn.has_looked_up(before.license, log)
 
-  claim if is_ready(before, log, at) { is_ready(after, log, at + 1) }
+  claim if foresees_rests(before, log, at) { foresees_rests(after, log, at + 1) }
 
-  if not is_ready(before, log, at) { return }
+  if not foresees_rests(before, log, at) { return }
   comes_first(before, turn, log, at)
   spec coming = coming_from(before, log, at + 1)
 
   // On the row's channel, only the run that took it can be resumed. On others, nothing has changed.
   prove every i, run in after.runs {
-    is_run_ready(run, coming, turn.terms) and every later in coming {
+    run_foresees(run, coming, turn.terms) and every later in coming {
       not run.can_resume(later, turn.terms)
         or if later.channel.key == turn.next.channel.key {
           i == before.runs.size or run != before.runs[i]
@@ -333,13 +334,13 @@ pub proof fn account_grows(
 }
 
 // An account needn't change if the row can't resume it, or if no other follows the row.
-pub proof fn stays_ready(account: Account, log: [Transmission], at: Int) {
+pub proof fn still_foresees_rests(account: Account, log: [Transmission], at: Int) {
   require 0 <= at < log.size, are_in_order(log)
 
   spec turn = Turn { next: log[at], rest: none, terms: account.terms }
   spec is_idle = not account.can_resume(log[at]) or turn.has_looked_up(account.license, log)
 
-  claim if is_idle and is_ready(account, log, at) { is_ready(account, log, at + 1) }
+  claim if is_idle and foresees_rests(account, log, at) { foresees_rests(account, log, at + 1) }
 
   if is_idle and turn.is_at(account, log, at) { account_waits(account, account, turn, log, at) }
 }

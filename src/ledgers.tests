@@ -47,17 +47,6 @@ test "nothing at all is an empty ledger" {
   expect ledger.accounts.is_empty() and ledger.unlicensed.is_empty()
 }
 
-test "an episode that a license has twice is refused" {
-  expect fold([license("A"), license("a")], []) fails :listed_twice(_, _)
-  doubled = License { ..license("A"), episodes: [name("1a"), name("1A")] }
-  expect fold([doubled], []) fails :listed_twice(_, _)
-}
-
-test "an episode that a channel has twice at once is refused" {
-  expect fold([], [sent("TV1", 0h), sent("tv1", each(0m, 59m))]) fails :overlap(_, _)
-  expect fold([], [sent("TV1", 0h), sent("TV1", 1h)]).unlicensed.size == 2
-}
-
 test "the choice of license doesn't look ahead, even to a channel that starts at the same moment" {
   both = license("B", Terms { ..plain_terms(), simulcast: :one_run })
   log = [sent("TV1", 0h), sent("TV2", 0h)]
@@ -79,12 +68,6 @@ test "a whole showing resumes a program that was cut off just before its end" {
   expect ledger.left("1") == ["A 1"]
 }
 
-test "entries may share an id if they share no episode" {
-  more = License { ..license("A"), episodes: [name("3")] }
-  other_series = License { ..license("A"), series: name("Karppi") }
-  expect fold([license("A"), more, other_series], []).all_accounts().size == 5
-}
-
 test "a license is named as other names are matched" {
   log = [under(each("Ä-1", " ä-1 ", "a\u{308}-1"), sent("TV1", 0h))]
   expect fold([license("A-1"), license("Ä-1")], log).left("1") == ["A-1 2", "Ä-1 1"]
@@ -100,9 +83,4 @@ test "no run is held back for a later row that names its license" {
   ledger =
     fold([license("A", one), license("B", one)], [under("A", sent("TV1", 9h)), sent("TV1", 0h)])
   expect ledger.left("1") == ["A 0", "B 1"] and ledger.reasons() == [:no_runs_left]
-}
-
-test "rows that name different licenses still can't have a channel at once" {
-  log = [under("A", sent("TV1", 0h)), under("B", sent("TV1", 0h))]
-  expect fold([license("A"), license("B")], log) fails :overlap(_, _)
 }

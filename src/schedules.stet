@@ -2,6 +2,7 @@
 
 pub module
 
+import ./double_entries { has_double_listing, has_overlap }
 import ./ledgers { Ledger, Unlicensed }
 import ./licenses { License }
 import ./transmissions { Transmission }
@@ -13,7 +14,7 @@ pub data Forecast { ledger: Ledger, breaches: List<Unlicensed> }
 // one can take its run, and then the logged one is the breach. What was unlicensed already isn't.
 pub fn check(licenses: [License], logged: [Transmission], proposed: [Transmission]) -> Forecast
     fails ledgers.Conflict {
-  claim fails == (ledgers.has_double_listing(licenses) or ledgers.has_overlap(logged + proposed))
+  claim fails == (has_double_listing(licenses) or has_overlap(logged + proposed))
   claim if succeeds {
     spec before = ledgers.fold(licenses, logged).unlicensed
     spec after = ledgers.fold(licenses, logged + proposed).unlicensed
@@ -47,6 +48,6 @@ pub fn check(licenses: [License], logged: [Transmission], proposed: [Transmissio
 
 // A transmission that was both logged and proposed would overlap itself.
 proof fn is_not_logged(logged: [Transmission], proposed: [Transmission], planned: Transmission) {
-  require not ledgers.has_overlap(logged + proposed)
+  require not has_overlap(logged + proposed)
   claim not (logged.has(planned) and proposed.has(planned))
 }

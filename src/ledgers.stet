@@ -8,8 +8,9 @@ import ./accounts { Account, Reason }
 import ./breaks { Break, Lookahead, are_in_order, is_next_under, is_resumable_by }
 import ./calendar { Period }
 import ./double_entries { has_double_listing, has_overlap, refuse_overlaps }
+import ./grants { are_complete, are_filed, are_granted, has_account, open_accounts }
 import ./licenses { License }
-import ./names { Episode, EpisodeKey, Name }
+import ./names { EpisodeKey, Name }
 import ./proofs/repeats { Turn, still_foresees_rests }
 import ./transmissions { Role, Transmission }
 
@@ -36,49 +37,6 @@ pub spec fn Ledger.copies_in_runs(self, wanted: Transmission) -> Int {
 
 pub spec fn copies_in(accounts: [Account], wanted: Transmission) -> Int {
   accounts.sum(account => account.copies_of(wanted))
-}
-
-// Each account is under its own episode, where no other has the same license.
-pub spec fn are_filed(accounts: Map<EpisodeKey, List<Account>>) -> Bool {
-  every key, held in accounts {
-    held.all_distinct(account => account.license.key) and every account in held {
-      (account.episode.series.key, account.episode.name.key) == key
-    }
-  }
-}
-
-pub spec fn is_from(account: Account, license: License) -> Bool {
-  account.license == license.id
-    and account.terms == license.terms
-    and account.episode.series == license.series
-}
-
-// An account keeps to its own terms, so those have to be the terms of a license for its episode.
-pub spec fn is_granted(account: Account, licenses: [License]) -> Bool {
-  any license in licenses {
-    is_from(account, license) and license.episodes.has(account.episode.name)
-  }
-}
-
-pub spec fn are_granted(accounts: Map<EpisodeKey, List<Account>>, licenses: [License]) -> Bool {
-  every _, held in accounts {
-    every account in held { is_granted(account, licenses) }
-  }
-}
-
-pub spec fn has_account(
-  accounts: Map<EpisodeKey, List<Account>>,
-  license: License,
-  episode: Name,
-) -> Bool {
-  accounts.get((license.series.key, episode.key)) is some(held)
-    and any account in held { is_from(account, license) }
-}
-
-pub spec fn are_complete(accounts: Map<EpisodeKey, List<Account>>, licenses: [License]) -> Bool {
-  every license in licenses {
-    every episode in license.episodes { has_account(accounts, license, episode) }
-  }
 }
 
 // The runs that a license has spent on an episode, wherever in the ledger they are.
@@ -238,62 +196,6 @@ pub fn Ledger.all_accounts(self) -> List<Account> {
   var all = List<Account>()
   for held in take @accounts.values() { all.append(held) }
   all
-}
-
-fn open_accounts(licenses: [License]) -> Map<EpisodeKey, List<Account>> {
-  claim fails == has_double_listing(licenses)
-  claim if succeeds {
-    every _, held in result {
-      every account in held { account.runs.is_empty() }
-    }
-  }
-
-  claim if succeeds { are_filed(result) }
-  claim if succeeds {
-    are_granted(result, licenses) and are_complete(result, licenses)
-  }
-
-  var accounts = Map<EpisodeKey, List<Account>>()
-  ordered = licenses.sorted_by(each => each.terms.period.end)
-  prove has_double_listing(ordered) == has_double_listing(licenses)
-  for done, license in ordered {
-    invariant not has_double_listing(ordered[..done])
-    invariant are_granted(accounts, ordered[..done])
-    invariant are_filed(accounts)
-    invariant are_complete(accounts, ordered[..done])
-
-    for at, name in license.episodes {
-      invariant license.episodes[..at].all_distinct(episode => episode.key)
-      invariant every earlier in ordered[..done] {
-        if earlier.id.key == license.id.key and earlier.series.key == license.series.key {
-          every a in earlier.episodes {
-            every b in license.episodes[..at] { a.key != b.key }
-          }
-        }
-      }
-
-      invariant every _, held in accounts {
-        every account in held {
-          is_granted(account, ordered[..done])
-            or (is_from(account, license) and license.episodes[..at].has(account.episode.name))
-        }
-      }
-
-      invariant are_filed(accounts)
-      invariant are_complete(accounts, ordered[..done])
-      invariant every episode in license.episodes[..at] { has_account(accounts, license, episode) }
-
-      episode = Episode { series: license.series, name }
-      edit held = accounts.get_or_insert(episode.key(), [])
-      if held.any(account => account.license.is_same(license.id)) {
-        fail Conflict.listed_twice(license.id, episode)
-      }
-
-      held.push(Account(license.id, episode, license.terms))
-    }
-  }
-
-  accounts
 }
 
 // Counts the log's row at `at`.

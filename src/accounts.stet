@@ -54,6 +54,10 @@ pub spec fn Account.copies_of(self, wanted: Transmission) -> Int {
   @runs.sum(run => run.copies_of(wanted))
 }
 
+pub spec fn copies_in(accounts: [Account], wanted: Transmission) -> Int {
+  accounts.sum(account => account.copies_of(wanted))
+}
+
 pub spec fn Account.has_break(self, wanted: Break) -> Bool {
   any run in @runs { run.has_break(wanted) }
 }

@@ -2,7 +2,7 @@
 
 pub module
 
-import ./accounts { Account, Reason }
+import ./accounts { Account, Reason, copies_in }
 import ./airings { Airing }
 import ./ledgers { Ledger }
 import ./names { Name }
@@ -37,7 +37,7 @@ pub fn list(ledger: Ledger) -> List<Entry> {
   accounts = ledger.all_accounts()
   for at, account in accounts {
     invariant every wanted: Transmission {
-      in_runs(entries, wanted) == ledgers.copies_in(accounts[..at], wanted)
+      in_runs(entries, wanted) == copies_in(accounts[..at], wanted)
         and refusals(entries, wanted)
           == ledger.unlicensed.count(each => each.transmission == wanted)
     }

@@ -4,15 +4,14 @@ pub module
 
 part proofs/ledgers
 
-import ./accounts { Account, Reason }
-import ./breaks { Break, Lookahead, are_in_order, is_next_under, is_resumable_by }
-import ./calendar { Period }
+import ./accounts { Account, Reason, copies_in }
+import ./breaks { Lookahead }
 import ./double_entries { has_double_listing, has_overlap, refuse_overlaps }
 import ./grants { are_complete, are_filed, are_granted, has_account, open_accounts }
 import ./licenses { License }
 import ./names { EpisodeKey, Name }
-import ./proofs/repeats { Turn, still_foresees_rests }
-import ./transmissions { Role, Transmission }
+import ./payers { charge, idle_accounts_stay_in_step, nearest_miss }
+import ./transmissions { Transmission }
 
 pub type Ledger {
   // Each episode's accounts are in the order that their licenses end.
@@ -25,74 +24,6 @@ pub data Unlicensed { transmission: Transmission, reason: Reason }
 
 // `fold` fails with this if something was probably entered twice.
 pub type Conflict = double_entries.Conflict
-
-// How many times a transmission is in a run, or listed as unlicensed.
-pub spec fn Ledger.copies_of(self, wanted: Transmission) -> Int {
-  @copies_in_runs(wanted) + @unlicensed.count(each => each.transmission == wanted)
-}
-
-pub spec fn Ledger.copies_in_runs(self, wanted: Transmission) -> Int {
-  @accounts.values().sum(held => copies_in(held, wanted))
-}
-
-pub spec fn copies_in(accounts: [Account], wanted: Transmission) -> Int {
-  accounts.sum(account => account.copies_of(wanted))
-}
-
-// The runs that a license has spent on an episode, wherever in the ledger they are.
-pub spec fn Ledger.runs_used(self, license: License, episode: Name) -> Int {
-  @accounts.values().sum(held => runs_in(held, license, episode))
-}
-
-pub spec fn runs_in(accounts: [Account], license: License, episode: Name) -> Int {
-  accounts.sum(account => if is_account_for(account, license, episode) {
-    account.runs.size
-  } else {
-    0
-  })
-}
-
-pub spec fn is_account_for(account: Account, license: License, episode: Name) -> Bool {
-  account.license.key == license.id.key
-    and account.episode.series.key == license.series.key
-    and account.episode.name.key == episode.key
-}
-
-pub spec fn Ledger.has_room_for(self, sent: Transmission) -> Bool {
-  any _, held in @accounts {
-    any account in held { account.has_room_for(sent) }
-  }
-}
-
-pub spec fn Ledger.is_free_for(self, sent: Transmission) -> Bool {
-  any _, held in @accounts {
-    any account in held { account.is_free_for(sent) }
-  }
-}
-
-pub spec fn Ledger.has_earlier_run_for(self, sent: Transmission) -> Bool {
-  any _, held in @accounts {
-    any account in held { account.has_earlier_run_for(sent) }
-  }
-}
-
-pub spec fn Ledger.has_spent_on(self, sent: Transmission) -> Bool {
-  any _, held in @accounts {
-    any account in held { account.has_spent_on(sent) }
-  }
-}
-
-pub spec fn Ledger.has_breaks_of(self, log: [Transmission]) -> Bool {
-  every _, held in @accounts {
-    every account in held { account.has_breaks_of(log) }
-  }
-}
-
-pub spec fn Ledger.is_in_step(self, log: [Transmission], at: Int) -> Bool {
-  every _, held in @accounts {
-    every account in held { account.is_in_step(log, at) }
-  }
-}
 
 // The transmissions may come in any order.
 pub fn fold(licenses: [License], transmissions: [Transmission]) -> Ledger fails Conflict {
@@ -257,115 +188,68 @@ fn Ledger.record(edit self, ahead: Lookahead, at: Int) {
   if refusal is some(reason) { @unlicensed.push(Unlicensed { transmission, reason }) }
 }
 
-// Adds a transmission to one of its episode's accounts, or returns why none can have it.
-fn charge(edit accounts: List<Account>, ahead: Lookahead, at: Int) -> Reason? {
-  proved require 0 <= at < ahead.log.size
-  spec next = ahead.log[at]
+// The terms that the claims above use.
 
-  claim every wanted: Transmission {
-    copies_in(accounts, wanted)
-      == copies_in(old accounts, wanted) + if result is none and wanted == next { 1 } else { 0 }
-  }
-
-  claim accounts.size == old accounts.size
-  claim every i in 0..accounts.size { accounts[i].has_same_grant((old accounts)[i]) }
-
-  // It's refused only if no license has room for it, and costs a run only if none has it for free.
-  spec is_joined = any account in old accounts {
-    account.can_resume(next) or account.can_simulcast(next)
-  }
-
-  spec is_free = is_joined or any account in old accounts { account.can_repeat(next) }
-  spec has_run = any account in old accounts { account.can_spend(next) }
-
-  claim (result is none) == (is_free or has_run)
-  claim accounts.sum(account => account.runs.size)
-    == (old accounts).sum(account => account.runs.size)
-      + if has_run and not is_free { 1 } else { 0 }
-
-  // A resumed part or a shared channel doesn't use a free repeat either.
-  claim accounts.sum(account => account.airing_count())
-    == (old accounts).sum(account => account.airing_count())
-      + if result is none and not is_joined { 1 } else { 0 }
-
-  claim every i in 0..accounts.size {
-    accounts[i].gains_no_room((old accounts)[i], next.on_air.start)
-  }
-
-  claim every sent: Transmission {
-    accounts.any(account => account.has_spent_on(sent))
-      == ((old accounts).any(account => account.has_spent_on(sent))
-        or (has_run and not is_free and sent == next))
-  }
-
-  claim every i in 0..accounts.size {
-    if (old accounts)[i].is_in_step(ahead.log, at) { accounts[i].is_in_step(ahead.log, at + 1) }
-  }
-
-  proof idle_accounts_stay_in_step(ahead.log, at)
-  row = ahead.log[at]
-  (payer, role) = cheapest_place(accounts, row) else return nearest_miss(accounts, row)
-  rest = if row.is_interrupted { ahead.next_under(at, accounts[payer].license) } else { none }
-  spec before = accounts[payer]
-  accounts[payer].add(row, role, rest)
-  proof matches_past_after_adding(before, accounts[payer], ahead.log, at, rest)
-  spec turn = Turn { next: row, rest, terms: before.terms }
-  proof repeats.account_grows(before, accounts[payer], turn, ahead.log, at)
-  if role is :resumed { keep_waiting(edit accounts, payer, ahead, at) }
-  none
+// How many times a transmission is in a run, or listed as unlicensed.
+pub spec fn Ledger.copies_of(self, wanted: Transmission) -> Int {
+  @copies_in_runs(wanted) + @unlicensed.count(each => each.transmission == wanted)
 }
 
-// A row that names no license may be the rest of a part under each of several, but resumes only the
-// payer's. A later row may resume the others, and a channel may go out along with that too.
-fn keep_waiting(edit accounts: List<Account>, payer: Int, ahead: Lookahead, at: Int) {
-  proved require 0 <= at < ahead.log.size
-  claim accounts.size == old accounts.size
-  claim every wanted: Transmission {
-    copies_in(accounts, wanted) == copies_in(old accounts, wanted)
-  }
+pub spec fn Ledger.copies_in_runs(self, wanted: Transmission) -> Int {
+  @accounts.values().sum(held => copies_in(held, wanted))
+}
 
-  claim accounts.sum(account => account.airing_count())
-    == (old accounts).sum(account => account.airing_count())
-  claim every i, account in accounts {
-    account.has_same_spending((old accounts)[i])
-      and account.gains_no_room((old accounts)[i], ahead.log[at].on_air.start)
-  }
+// The runs that a license has spent on an episode, wherever in the ledger they are.
+pub spec fn Ledger.runs_used(self, license: License, episode: Name) -> Int {
+  @accounts.values().sum(held => runs_in(held, license, episode))
+}
 
-  claim every i, account in accounts {
-    spec before = (old accounts)[i]
-    if i == payer {
-      identical(account, before)
-    } else if before.is_in_step(ahead.log, at) {
-      account.is_in_step(ahead.log, at + 1)
-    }
-  }
+pub spec fn runs_in(accounts: [Account], license: License, episode: Name) -> Int {
+  accounts.sum(account => if is_account_for(account, license, episode) {
+    account.runs.size
+  } else {
+    0
+  })
+}
 
-  passed = ahead.log[at]
-  for i, edit account in accounts {
-    spec before = account
-    proof still_matches_past(account, ahead.log, at)
-    proof still_foresees_rests(account, ahead.log, at)
-    if i != payer
-        and account.accepts(passed, :resumed)
-        and ahead.next_under(at, account.license) is some(rest) {
-      account.wait_past(passed, rest)
-      proof matches_past_after_waiting(before, account, ahead.log, at, rest)
-      spec turn = Turn { next: passed, rest, terms: before.terms }
-      proof repeats.account_waits(before, account, turn, ahead.log, at)
-    }
+pub spec fn is_account_for(account: Account, license: License, episode: Name) -> Bool {
+  account.license.key == license.id.key
+    and account.episode.series.key == license.series.key
+    and account.episode.name.key == episode.key
+}
+
+pub spec fn Ledger.has_room_for(self, sent: Transmission) -> Bool {
+  any _, held in @accounts {
+    any account in held { account.has_room_for(sent) }
   }
 }
 
-fn cheapest_place(accounts: [Account], next: Transmission) -> (Int, Role)? {
-  for role in Role.all {
-    if accounts.find_where(account => account.accepts(next, role)) is some(at) { return (at, role) }
+pub spec fn Ledger.is_free_for(self, sent: Transmission) -> Bool {
+  any _, held in @accounts {
+    any account in held { account.is_free_for(sent) }
   }
-
-  none
 }
 
-fn nearest_miss(accounts: [Account], refused: Transmission) -> Reason {
-  reasons = accounts.map(account => account.mismatch(refused) else Reason.no_runs_left)
-  farthest: Reason = if refused.license is none { :no_license } else { :no_such_license }
-  reasons.max_by(reason => Int(reason)) else farthest
+pub spec fn Ledger.has_earlier_run_for(self, sent: Transmission) -> Bool {
+  any _, held in @accounts {
+    any account in held { account.has_earlier_run_for(sent) }
+  }
+}
+
+pub spec fn Ledger.has_spent_on(self, sent: Transmission) -> Bool {
+  any _, held in @accounts {
+    any account in held { account.has_spent_on(sent) }
+  }
+}
+
+pub spec fn Ledger.has_breaks_of(self, log: [Transmission]) -> Bool {
+  every _, held in @accounts {
+    every account in held { account.has_breaks_of(log) }
+  }
+}
+
+pub spec fn Ledger.is_in_step(self, log: [Transmission], at: Int) -> Bool {
+  every _, held in @accounts {
+    every account in held { account.is_in_step(log, at) }
+  }
 }

@@ -9,13 +9,17 @@ import ./listings
 import ./names { Episode, Name }
 import ./transmissions { Transmission }
 
-// A log has to say what was interrupted, or a misspelled heading would cost runs unnoticed.
-pub table Kind | columns: [Str] {
-  log          | ["series", "episode", "channel", "start", "end", "interrupted"]
-  schedule     | ["series", "episode", "channel", "start", "end"]
-}
-
+// The required columns. A log has to say what was interrupted, or a misspelled heading would cost
+// runs unnoticed.
+const log_columns: [Str] = ["series", "episode", "channel", "start", "end", "interrupted"]
+const schedule_columns: [Str] = ["series", "episode", "channel", "start", "end"]
 const listing_columns: [Str] = ["series", "episode", "opens", "closes"]
+
+// The two kinds of file whose rows are transmissions.
+pub table Kind | columns: [Str] {
+  log          | log_columns
+  schedule     | schedule_columns
+}
 
 // A Finnish spreadsheet separates its cells with semicolons.
 const separators: [csv.Separator] = [',', ';', '\t', '|']
@@ -78,25 +82,33 @@ fn column_name(heading: Str) -> Text { heading.trim().lower_ascii() }
 
 fn read_transmission(row: csv.Reader, source: Str) -> Transmission {
   Transmission {
-    reference: "{source}:{row.line}",
-    episode: Episode { series: name_in(row, "series"), name: name_in(row, "episode") },
+    reference: reference_to(row, source),
+    episode: episode_in(row),
     channel: name_in(row, "channel"),
     on_air: Period.between(time_in(row, "start"), time_in(row, "end"))
       else fail bad_cell(row, "end", "has to be after start"),
     is_interrupted: is_interrupted(row),
-    license: Name.read(row.get("license") else ""),
+    license: license_in(row),
   }
 }
 
 fn read_listed(row: csv.Reader, source: Str) -> listings.Row {
   listings.Row {
-    reference: "{source}:{row.line}",
-    episode: Episode { series: name_in(row, "series"), name: name_in(row, "episode") },
+    reference: reference_to(row, source),
+    episode: episode_in(row),
     online: Stretch.between(time_in(row, "opens"), time_or_none_in(row, "closes"))
       else fail bad_cell(row, "closes", "has to be after opens"),
-    license: Name.read(row.get("license") else ""),
+    license: license_in(row),
   }
 }
+
+fn reference_to(row: csv.Reader, source: Str) -> Text { "{source}:{row.line}" }
+
+fn episode_in(row: csv.Reader) -> Episode {
+  Episode { series: name_in(row, "series"), name: name_in(row, "episode") }
+}
+
+fn license_in(row: csv.Reader) -> Name? { Name.read(row.get("license") else "") }
 
 fn name_in(row: csv.Reader, column: Str) -> Name {
   Name.read(cell(row, column)) else fail bad_cell(row, column, "can't be blank")

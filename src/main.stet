@@ -1,5 +1,6 @@
 // The `runs` command, which reads the files, calls the library and prints a report.
 import cli
+import csv
 import io
 import scan
 import system
@@ -57,18 +58,17 @@ fn read_contracts(file: cli.File) -> List<License> {
   }
 }
 
-fn read_transmissions(file: cli.File, kind: log_files.Kind) -> List<Transmission> {
+// `parse` is given the file's text and its name.
+fn read_csv<T: Owned>(
+  file: cli.File,
+  parse: fn(Str, Str) -> T fails log_files.BadLine | csv.ParseError,
+) -> T {
   text = io.read_text(file.path())
-  log_files.parse(text, kind, file.text()) catch e {
-    fail BadFile { name: file.text(), problem: "{e}" }
-  }
+  parse(text, file.text()) catch e { fail BadFile { name: file.text(), problem: "{e}" } }
 }
 
-fn read_listing(file: cli.File) -> List<listings.Row> {
-  text = io.read_text(file.path())
-  log_files.parse_listing(text, file.text()) catch e {
-    fail BadFile { name: file.text(), problem: "{e}" }
-  }
+fn read_transmissions(file: cli.File, kind: log_files.Kind) -> List<Transmission> {
+  read_csv(file, (text, name) => log_files.parse(text, kind, name))
 }
 
 fn read_ledger(contracts: cli.File, log: cli.File) -> Ledger {
@@ -115,7 +115,7 @@ fn run(command: Command) -> Report {
     }
     :online(contracts, log, listing, planning) => {
       ledger = read_planned_ledger(contracts, log, planning)
-      breaches = listings.check(ledger, read_listing(listing))
+      breaches = listings.check(ledger, read_csv(listing, log_files.parse_listing))
       Report { text: reports.online_breaches(breaches), has_breach: not breaches.is_empty() }
     }
   }

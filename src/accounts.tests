@@ -1,5 +1,4 @@
-import ./licenses { FreeRepeats }
-import ./samples { cut_off, episode, name, plain_terms, sent }
+import ./samples { cut_off, episode, name, plain_terms, repeat_terms, sent }
 
 fn account(terms: Terms) -> Account { Account(name("A"), episode("1"), terms) }
 
@@ -24,16 +23,14 @@ test "another channel or episode isn't covered" {
 }
 
 test "the last run keeps its free repeat, but nothing is free after the license ends" {
-  free_repeats = FreeRepeats { count: 1, window: 48h }
-  var spending = account(Terms { ..plain_terms(), runs: 1, free_repeats })
+  var spending = account(Terms { ..repeat_terms(1), runs: 1 })
   spending.add(cut_off("TV1", 998h), :new_run)
   expect spending.accepts(sent("TV2", 999h), :free_repeat)
   expect not spending.accepts(sent("TV1", 1000h), each(Role.all))
 }
 
 test "a repeat goes to the run whose window closes first" {
-  free_repeats = FreeRepeats { count: 1, window: 48h }
-  var spending = account(Terms { ..plain_terms(), free_repeats })
+  var spending = account(repeat_terms(1))
   spending.add(sent("TV1", 0h), :new_run)
   spending.add(sent("TV2", 5m), :new_run)
   spending.add(sent("TV1", 10h), :free_repeat)

@@ -1,5 +1,5 @@
-import ./licenses { FreeRepeats, Terms }
-import ./samples { cut_off, episode, license, name, period, plain_terms, sent, under }
+import ./licenses { Terms }
+import ./samples { cut_off, episode, license, name, period, plain_terms, repeat_terms, sent, under }
 
 fn Ledger.left(self, number: Str) -> List<Text> {
   @accounts[episode(number).key()].map(account => "{account.license} {account.runs_left()}")
@@ -14,7 +14,7 @@ test "each episode has its own runs, and the latest transmission is the one too 
 }
 
 test "an unlicensed transmission spends no run, and opens no repeat window" {
-  terms = Terms { ..plain_terms(), free_repeats: FreeRepeats { count: 1, window: 48h } }
+  terms = repeat_terms(1)
   unknown = Transmission { ..sent("TV1", 2h), episode: episode("3") }
   ledger =
     fold([license("A", terms)], [sent("TV1", -1h), sent("Teema", 1h), unknown, sent("TV1", 5h)])
@@ -29,8 +29,7 @@ test "the license that ends first is spent first, and then the first that was en
 }
 
 test "a free repeat under one license comes before a run of another" {
-  free_repeats = FreeRepeats { count: 1, window: 48h }
-  first = license("A", Terms { ..plain_terms(), free_repeats })
+  first = license("A", repeat_terms(1))
   second = license("B", Terms { ..plain_terms(), period: period(5h, 500h) })
   expect fold([first, second], [sent("TV1", 0h), sent("TV1", 10h)]).left("1") == ["B 2", "A 1"]
 }

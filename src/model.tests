@@ -12,7 +12,7 @@ import ./log_files
 import ./model_clock { autumn_day, day_minutes, midnight, spring_day, summer_end, summer_start }
 import ./names { Episode }
 import ./reports
-import ./samples
+import ./samples { one_of }
 import ./schedules
 import ./streaming
 import ./transmissions { Role, Transmission }
@@ -281,8 +281,6 @@ fn offenses(case: Case, postings: [Posting]) -> List<Offense> {
 
   found.sorted_by(each => (each.from, each.posting))
 }
-
-fn one_of(edit rng: Rng, choices: [Int]) -> Int { choices[rng.below(choices.size)] }
 
 fn none_or_one_of(edit rng: Rng, choices: [Int]) -> Int? {
   choices.get(rng.below(choices.size + 1))

@@ -1,4 +1,4 @@
-fn name(text: Str) -> Name { Name.read(text) else panic("a test's name isn't blank") }
+import ./samples { name }
 
 test "case, outer spaces and the way an accent was typed don't matter" {
   expect name("Myrskyn jälkeen").is_same(name(each(" MYRSKYN JÄLKEEN ", "Myrskyn ja\u{308}lkeen")))

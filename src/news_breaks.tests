@@ -1,24 +1,13 @@
 // A channel is still on during a break from which it resumes, and until its last resumed part ends.
 import random { Rng }
-import ./entries { Standing }
 import ./ledgers
-import ./licenses { FreeRepeats, License, Simulcast, Terms }
-import ./samples { cut_off, license, name, plain_terms, sent, under }
+import ./licenses { Simulcast, Terms }
+import ./samples { cut_off, license, name, one_of, repeat_terms, sent, standing_of, under }
 import ./transmissions { Role, Transmission }
-
-fn terms_of(simulcast: Simulcast) -> Terms {
-  Terms { ..plain_terms(), free_repeats: FreeRepeats { count: 1, window: 48h }, simulcast }
-}
-
-fn standing_of(wanted: Transmission, others: [Transmission], licenses: [License]) -> Standing {
-  entries.list(ledgers.fold(licenses, others + [wanted]))
-      .first_where(entry => entry.transmission == wanted)?.standing
-    else panic("it's in the log")
-}
 
 // There's one license, which has two runs with a free repeat each.
 fn role_of(wanted: Transmission, others: [Transmission], simulcast: Simulcast) -> Role? {
-  standing = standing_of(wanted, others, [license("A", terms_of(simulcast))])
+  standing = standing_of(wanted, others, [license("A", repeat_terms(1, simulcast))])
   if standing is :in_run(_, _, role) { role } else { none }
 }
 
@@ -59,14 +48,14 @@ test "a break on another channel of the paid airing, or in a repeat, holds no re
   simulcast = [sent("TV1", 0m), cut_off("TV2", 1m), sent("TV2", 2h)]
   expect role_of(sent("TV1", 1h, 10m), simulcast, :one_run) == :free_repeat
 
-  terms = Terms { ..terms_of(:per_channel), free_repeats: FreeRepeats { count: 2, window: 48h } }
+  terms = repeat_terms(2)
   repeated = [sent("TV1", 0m), cut_off("TV1", 5h), sent("TV1", 7h)]
   expect standing_of(sent("TV2", 6h), repeated, [license("A", terms)])
     == :in_run(name("A"), 1, :free_repeat)
 }
 
 test "a part whose rest went to another license is still on only if a later row resumes it" {
-  licenses = ["A", "B"].map(id => license(id, terms_of(each(Simulcast.all))))
+  licenses = ["A", "B"].map(id => license(id, repeat_terms(1, each(Simulcast.all))))
   parts = [under("A", cut_off("TV1", 0m)), under("B", cut_off("TV1", 30m)), sent("TV1", 1h)]
   delayed = under("B", sent("TV2", 90m))
   expect standing_of(delayed, parts, licenses) == :in_run(name("B"), 1, :free_repeat)
@@ -78,9 +67,9 @@ test "a part whose rest went to another license is still on only if a later row 
 fn draw_program(edit rng: Rng) -> List<Transmission> {
   var parts = List<Transmission>(), start = 0m
   for is_cut in List.filled(Size(rng.below(5)), true) + [rng.chance(0.3)] {
-    length = [1m, 3m, 20m][rng.below(3)]
+    length = one_of(edit rng, [1m, 3m, 20m])
     parts.push(Transmission { ..sent("TV1", start, length), is_interrupted: is_cut })
-    start += length + [0m, 2m, 25m, 3h][rng.below(4)]
+    start += length + one_of(edit rng, [0m, 2m, 25m, 3h])
   }
 
   parts
@@ -93,7 +82,7 @@ test "however a program is split, another channel counts by whether it's over" (
   ends = parts.map(part => part.on_air.end - samples.at(0h))
   for edge in starts + ends {
     start = max(edge + rng.between(-7, 7) * 1m, 0m)
-    second = sent("TV2", start, [1m, 1h][rng.below(2)])
+    second = sent("TV2", start, one_of(edit rng, [1m, 1h]))
     is_over = ends.all(end => end <= start)
     is_along = starts.any(other => (start - other).abs() <= 5m)
     expect role_of(second, parts, :per_channel) == if is_over { :free_repeat } else { :new_run }
@@ -120,9 +109,9 @@ fn draw_tangle(edit rng: Rng) -> List<Transmission> {
 test "no repeat starts before its run's first channel has finished the paid airing" (seed: Int) {
   var rng = random.new(seed)
   licenses = List.filled_by(3, id => license("{id}", Terms {
-    ..terms_of(Simulcast.all[rng.below(2)]),
+    ..repeat_terms(1, one_of(edit rng, Simulcast.all)),
     period: samples.period(0h, rng.between(2, 6) * 1h),
-    resume_within: [15m, 1h, 3h][rng.below(3)],
+    resume_within: one_of(edit rng, [15m, 1h, 3h]),
   }))
 
   for account in ledgers.fold(licenses, draw_tangle(edit rng)).all_accounts() {

@@ -1,6 +1,9 @@
-// Short ways for tests to write their data.
+// Short ways for tests to write their data, and to see how it's counted.
+import random { Rng }
 import ./calendar { Period, Stretch }
-import ./licenses { License, Terms }
+import ./entries { Standing }
+import ./ledgers
+import ./licenses { FreeRepeats, License, Simulcast, Terms }
 import ./listings
 import ./names { Episode, Name }
 import ./transmissions { Transmission }
@@ -25,6 +28,11 @@ pub fn stretch(start: Duration, end: Duration?) -> Stretch {
 // Two runs on TV1 and TV2, within 1,000 hours.
 pub fn plain_terms() -> Terms {
   Terms { period: period(0h, 1000h), channels: [name("TV1"), name("TV2")], runs: 2 }
+}
+
+// The same, with `count` free repeats within 48 hours of each run.
+pub fn repeat_terms(count: Size, simulcast: Simulcast = :per_channel) -> Terms {
+  Terms { ..plain_terms(), free_repeats: FreeRepeats { count, window: 48h }, simulcast }
 }
 
 // A license for episodes 1 and 2.
@@ -53,4 +61,17 @@ pub fn under(id: Str, transmission: Transmission) -> Transmission {
 // A listing's row for episode 1.
 pub fn listed(opens: Duration, closes: Duration?) -> listings.Row {
   listings.Row { reference: "from {opens}", episode: episode("1"), online: stretch(opens, closes) }
+}
+
+pub fn one_of<T: Copy>(edit rng: Rng, choices: [T]) -> T { choices[rng.below(choices.size)] }
+
+// How each transmission is counted, in the order that they start.
+pub fn standings(licenses: [License], log: [Transmission]) -> List<Standing> {
+  entries.list(ledgers.fold(licenses, log)).map(entry => entry.standing)
+}
+
+// How `wanted` is counted in a log that has it and the others.
+pub fn standing_of(wanted: Transmission, others: [Transmission], licenses: [License]) -> Standing {
+  all = entries.list(ledgers.fold(licenses, others + [wanted]))
+  all.first_where(entry => entry.transmission == wanted)?.standing else panic("it's in the log")
 }

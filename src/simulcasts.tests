@@ -2,15 +2,14 @@
 // Unlike the model, this knows nothing of how the library decides what's simultaneous.
 import random { Rng }
 import ./accounts { Account }
-import ./entries { Standing }
 import ./ledgers
-import ./licenses { FreeRepeats, Simulcast, Terms }
-import ./samples { cut_off, license, name, plain_terms, sent, under }
+import ./licenses { Simulcast, Terms }
+import ./samples {
+  cut_off, license, name, one_of, plain_terms, repeat_terms, sent, standing_of, standings, under,
+}
 import ./transmissions { Transmission }
 
 const channels: List<Text> = ["Fem", "Teema", "TV1", "TV2"]
-
-fn one_of(edit rng: Rng, choices: [Int]) -> Int { choices[rng.below(choices.size)] }
 
 // Each channel starts within five minutes of the first, while another is on. News may cut any off.
 fn draw_simulcast(edit rng: Rng, names: [Text]) -> List<Transmission> {
@@ -48,14 +47,7 @@ fn draw_split(edit rng: Rng, names: [Text]) -> List<Transmission> {
 }
 
 fn account_of(log: [Transmission], simulcast: Simulcast) -> Account {
-  terms = Terms {
-    ..plain_terms(),
-    channels: channels.map(name),
-    runs: 9,
-    free_repeats: FreeRepeats { count: 9, window: 48h },
-    simulcast,
-  }
-
+  terms = Terms { ..repeat_terms(9, simulcast), channels: channels.map(name), runs: 9 }
   ledger = ledgers.fold([license("A", terms)], log)
   expect ledger.unlicensed.is_empty()
   ledger.all_accounts()[0]
@@ -88,21 +80,17 @@ fn draw_named_parts(edit rng: Rng, channel: Str) -> List<Transmission> {
   })
 }
 
-fn standing_of(wanted: Transmission, log: [Transmission]) -> Standing {
-  terms = Terms { ..plain_terms(), channels: channels.map(name), runs: 9, simulcast: :one_run }
-  ledger = ledgers.fold(List.filled_by(3, id => license("{id}", terms)), log)
-  entries.list(ledger).first_where(entry => entry.transmission == wanted)?.standing
-    else panic("it's in the log")
-}
-
 test "a channel joins a resumed part, whichever licenses the other parts name" (seed: Int) {
   var rng = random.new(seed)
   names = rng.sample(channels, 2)
   log = draw_named_parts(edit rng, names[0])
-  for part in log {
-    :in_run(payer, run, :resumed) = standing_of(part, log) else continue
+  terms = Terms { ..plain_terms(), channels: channels.map(name), runs: 9, simulcast: :one_run }
+  licenses = List.filled_by(3, id => license("{id}", terms))
+  counted = standings(licenses, log)
+  for at, part in log {
+    :in_run(payer, run, :resumed) = counted[at] else continue
     start = part.on_air.start - samples.at(0h) + rng.between(-5, 5) * 1m
     along = under(payer.text, sent(names[1], start, 15m))
-    expect standing_of(along, log + [along]) == :in_run(payer, run, :simulcast)
+    expect standing_of(along, log, licenses) == :in_run(payer, run, :simulcast)
   }
 }

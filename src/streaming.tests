@@ -1,11 +1,10 @@
 import ./ledgers
-import ./licenses { FreeRepeats, Streaming, Terms }
-import ./samples { at, cut_off, episode, license, period, plain_terms, sent }
+import ./licenses { Streaming, Terms }
+import ./samples { at, cut_off, episode, license, period, plain_terms, repeat_terms, sent }
 import ./transmissions { Transmission }
 
 fn streamed(streaming: Streaming?, log: [Transmission]) -> List<Period> {
-  free_repeats = FreeRepeats { count: 1, window: 48h }
-  terms = Terms { ..plain_terms(), free_repeats, simulcast: :one_run, streaming }
+  terms = Terms { ..repeat_terms(1, :one_run), streaming }
   periods(ledgers.fold([license("A", terms)], log).accounts[episode("1").key()][0])
 }
 

@@ -1,8 +1,11 @@
-// A channel is still on during a break from which it resumes, and until its last resumed part ends.
+// Which row is the rest of a cut-off part, and how long its channel is on: during a break from
+// which it resumes, and until its last resumed part ends.
 import random { Rng }
 import ./ledgers
-import ./licenses { Simulcast, Terms }
-import ./samples { cut_off, license, name, one_of, repeat_terms, sent, standing_of, under }
+import ./licenses { License, Simulcast, Terms }
+import ./samples {
+  cut_off, license, name, one_of, repeat_terms, sent, standing_of, standings, under,
+}
 import ./transmissions { Role, Transmission }
 
 // There's one license, which has two runs with a free repeat each.
@@ -52,6 +55,42 @@ test "a break on another channel of the paid airing, or in a repeat, holds no re
   repeated = [sent("TV1", 0m), cut_off("TV1", 5h), sent("TV1", 7h)]
   expect standing_of(sent("TV2", 6h), repeated, [license("A", terms)])
     == :in_run(name("A"), 1, :free_repeat)
+}
+
+// A ends first, so it's chosen wherever the two tie.
+fn two_licenses(simulcast: Simulcast) -> List<License> {
+  terms = repeat_terms(1, simulcast)
+  [license("B", terms), license("A", Terms { ..terms, period: samples.period(0h, 500h) })]
+}
+
+test "a channel along with a row that names another license isn't along with the rest" {
+  other = under(each("B", "nobody"), sent("TV1", 1h))
+  log = [cut_off("TV1", 0h), other, under("A", sent("TV2", 1h + each(-5m, 0m, 5m)))]
+  expect standings(two_licenses(each(Simulcast.all)), log).has(:in_run(name("A"), 1, :free_repeat))
+}
+
+test "a later row may still be the rest, and a channel may go out along with that" {
+  rest = each(sent("TV1", 3h), under("a", sent("TV1", 3h)))
+  log = [cut_off("TV1", 0h), under("B", sent("TV1", 1h)), rest, under("A", sent("TV2", 3h - 1m))]
+  expect standings(two_licenses(:one_run), log)[1..] == [
+    :in_run(name("B"), 1, :new_run),
+    :in_run(name("A"), 1, :simulcast),
+    :in_run(name("A"), 1, :resumed),
+  ]
+  expect standings(two_licenses(:per_channel), log)[2..]
+    == [:in_run(name("A"), 2, :new_run), :in_run(name("A"), 1, :resumed)]
+}
+
+test "a row resumes only one of two cut-off parts, and the other waits for the next" {
+  parts = [cut_off("TV1", 0h), under("B", cut_off("TV1", 30m)), sent("TV1", 1h), sent("TV1", 3h)]
+  log = parts[..] + [sent("TV2", 3h)]
+  expect standings(two_licenses(:one_run), log)[2..] == [
+    :in_run(name("A"), 1, :resumed),
+    :in_run(name("B"), 1, :resumed),
+    :in_run(name("B"), 1, :simulcast),
+  ]
+  expect standings(two_licenses(:per_channel), parts[..] + [under("B", sent("TV2", 3h))])[4]
+    == :in_run(name("B"), 2, :new_run)
 }
 
 test "a part whose rest went to another license is still on only if a later row resumes it" {

@@ -1,13 +1,65 @@
-// Builds logs whose answer is known: one program, shown once, on channels that go out together.
-// Unlike the model, this knows nothing of how the library decides what's simultaneous.
+// What a channel costs if it goes out along with a program's start, or with one of its rests.
 import random { Rng }
 import ./accounts { Account }
 import ./ledgers
-import ./licenses { Simulcast, Terms }
+import ./licenses { License, Simulcast, Terms }
 import ./samples {
   cut_off, license, name, one_of, plain_terms, repeat_terms, sent, standing_of, standings, under,
 }
 import ./transmissions { Transmission }
+
+fn two_repeats(simulcast: Simulcast) -> List<License> { [license("A", repeat_terms(2, simulcast))] }
+
+test "where each channel counts, a second one costs a run although free repeats are left" {
+  expect standings(two_repeats(:per_channel), [sent("TV1", 0h), sent("TV2", each(0m, 5m, 59m))])
+    == [:in_run(name("A"), 1, :new_run), :in_run(name("A"), 2, :new_run)]
+}
+
+test "a repeat on two channels uses a repeat for each, unless the contract counts them as one" {
+  log = [sent("TV1", 0h), sent("TV1", 10h), sent("TV2", 10h), sent("TV1", 20h)]
+  expect standings(two_repeats(:per_channel), log)[2..]
+    == [:in_run(name("A"), 1, :free_repeat), :in_run(name("A"), 2, :new_run)]
+  expect standings(two_repeats(:one_run), log)[2..]
+    == [:in_run(name("A"), 1, :simulcast), :in_run(name("A"), 1, :free_repeat)]
+}
+
+test "a channel that starts along with a resumed part counts as the contract says" {
+  log = [cut_off("TV1", 0h), sent("TV1", 1h), sent("TV2", 1h)]
+  expect standings(two_repeats(:one_run), log)[1..]
+    == [:in_run(name("A"), 1, :resumed), :in_run(name("A"), 1, :simulcast)]
+  expect standings(two_repeats(:per_channel), log)[1..]
+    == [:in_run(name("A"), 1, :resumed), :in_run(name("A"), 2, :new_run)]
+}
+
+test "a channel in the break costs a run, unless it's a simulcast of the rest" {
+  parts = [cut_off("TV1", 0h), sent("TV1", 1h)]
+  early = parts[..] + [sent("TV2", 54m)]
+  along = parts[..] + [sent("TV2", 55m, 5m)]
+  expect standings(two_repeats(each(Simulcast.all)), early)[1] == :in_run(name("A"), 2, :new_run)
+  expect standings(two_repeats(:per_channel), along)[1] == :in_run(name("A"), 2, :new_run)
+  expect standings(two_repeats(:one_run), along)[1] == :in_run(name("A"), 1, :simulcast)
+}
+
+test "a channel can't go out along with a rest that comes too late, or runs past the license" {
+  (cut, rest) = each((0h, 3h + 21m), (998h, 999h + 1m))
+  log = [cut_off("TV1", cut), sent("TV2", rest - 1m, 20m), sent("TV1", rest)]
+  expect standings(two_repeats(each(Simulcast.all)), log)[1] == :in_run(name("A"), 1, :free_repeat)
+}
+
+test "a channel that has shown the program to its end doesn't join the airing again" {
+  log = [cut_off("TV1", 0h), sent("TV2", 0h), sent("TV1", 2h), sent("TV2", 2h)]
+  expect standings(two_repeats(:one_run), log)[3] == :in_run(name("A"), 2, :new_run)
+}
+
+test "a simulcast is one run, whichever of its channels is cut off before the last one joins" {
+  (cut, whole) = each(("TV1", "TV2"), ("TV2", "TV1"))
+  log = [cut_off(cut, 0h, 2m), sent(whole, 0h), sent("Teema", 3m)]
+  terms = Terms { ..plain_terms(), simulcast: :one_run, channels: log.map(each => each.channel) }
+  expect ledgers.fold([license("A", terms)], log).all_accounts()[0].runs.size == 1
+}
+
+// The tests below draw logs whose answer is known: one program, shown once, on channels that go out
+// together. Unlike the model, they know nothing of how the library decides what's simultaneous.
 
 const channels: List<Text> = ["Fem", "Teema", "TV1", "TV2"]
 

@@ -1,4 +1,4 @@
-import ./model_clock { day_minutes, midnight, minute_of, reading }
+import ./model/model_clock { day_minutes, midnight, minute_of, reading }
 
 fn utc(text: Str) -> Moment { time.parse(text) else panic("a test's time is valid") }
 fn day(text: Str) -> Date { Date.parse(text) else panic("a test's date is valid") }

@@ -21,8 +21,7 @@ fn draw_seconds(edit rng: Rng, minute: Int, seconds: Int) -> (Text, Text) {
 }
 
 // Returns a log whose times have fractions, and the same log without them.
-fn draw_fractions(seed: Int, rows: [Row]) -> (Text, Text) {
-  var rng = random.stream(seed, 5)
+fn draw_fractions(edit rng: Rng, rows: [Row]) -> (Text, Text) {
   var exact = "series,episode,channel,start,end,interrupted\n", whole = exact
   seconds = one_of(edit rng, [0, 7, 59])
   for row in rows {
@@ -38,7 +37,9 @@ fn draw_fractions(seed: Int, rows: [Row]) -> (Text, Text) {
 }
 
 test "a log is read the same without its fractions of a second" (seed: Int) {
-  (exact, whole) = draw_fractions(seed, draw_case(seed, :files).rows)
+  var rng = random.new(seed)
+  case = draw_case(edit rng, :files)
+  (exact, whole) = draw_fractions(edit rng, case.rows)
   expect log_files.parse(exact, :log, "log") == log_files.parse(whole, :log, "log")
 }
 
@@ -50,8 +51,9 @@ fn copied_as_csv(report: Str) -> Text {
 }
 
 test "a listing that copies the printed periods has no breaches" (seed: Int) {
-  for case in [draw_case(seed, :files), draw_sparse_case(seed, :files)] {
-    log = log_files.parse(draw_fractions(seed, case.rows).0, :log, "log")
+  var rng = random.new(seed)
+  for case in [draw_case(edit rng, :files), draw_sparse_case(edit rng, :files)] {
+    log = log_files.parse(draw_fractions(edit rng, case.rows).0, :log, "log")
     ledger = ledgers.fold(licenses_from(:files, case.deals), log)
     listing = log_files.parse_listing(copied_as_csv(reports.streaming_periods(ledger)), "copy")
     expect listing.size == ledger.all_accounts().sum(account => streaming.periods(account).size)

@@ -1,5 +1,6 @@
 // Compares the library with the model in rules.tests, on drawn cases.
 import random
+import random
 import time { Date }
 import ../accounts { Reason }
 import ../entries { Standing }
@@ -53,8 +54,9 @@ fn compare(case: Case, source: Source) -> List<Standing> {
 // Makes a schedule of some rows, mostly the latest, and compares the breaches. Returns whether each
 // breach was a proposed row.
 fn compare_schedule(seed: Int, source: Source, has_names: Bool) -> List<Bool> {
-  Case { deals, rows } = draw_case(seed, source, has_names)
-  var rng = random.stream(seed, 1), logged = List<Row>(), proposed = List<Row>()
+  var rng = random.new(seed)
+  Case { deals, rows } = draw_case(edit rng, source, has_names)
+  var logged = List<Row>(), proposed = List<Row>()
   now = rng.choice(rows)?.start else 0
   for row in rows {
     if rng.chance(if row.start >= now { 0.8 } else { 0.1 }) {
@@ -85,8 +87,8 @@ fn compare_schedule(seed: Int, source: Source, has_names: Bool) -> List<Bool> {
 // Compares a listing's breaches, first with every row in the log and then with some in a schedule.
 // Returns the model's.
 fn compare_listing(seed: Int, source: Source, has_names: Bool) -> List<Offense> {
-  case = draw_case(seed, source, has_names)
-  var rng = random.stream(seed, 2)
+  var rng = random.new(seed)
+  case = draw_case(edit rng, source, has_names)
   postings = draw_postings(edit rng, case)
   found = offenses(case, postings)
   expected = found.map(each => listings.Breach {
@@ -110,13 +112,15 @@ fn compare_listing(seed: Int, source: Source, has_names: Bool) -> List<Offense> 
 fn unlabeled(sent: Transmission) -> Transmission { Transmission { ..sent, reference: "" } }
 
 test "the library agrees with the model" (seed: Int) {
+  var rng = random.new(seed)
   for source in Source.all {
-    for has_names in [false, true] { _ = compare(draw_case(seed, source, has_names), source) }
+    for has_names in [false, true] { _ = compare(draw_case(edit rng, source, has_names), source) }
   }
 }
 
 test "the library agrees with the model when airings are days apart" (seed: Int) {
-  for source in Source.all { _ = compare(draw_sparse_case(seed, source), source) }
+  var rng = random.new(seed)
+  for source in Source.all { _ = compare(draw_sparse_case(edit rng, source), source) }
 }
 
 test "a schedule's breaches agree with the model" (seed: Int) {
@@ -155,7 +159,8 @@ test "the drawn logs reach every role and every reason" {
   has_names = each(false, true)
   var seen = List<Standing>()
   for seed in 0..300 {
-    seen.append(compare(draw_case(seed, source, has_names), source))
+    var rng = random.new(seed)
+    seen.append(compare(draw_case(edit rng, source, has_names), source))
   }
 
   for role in Role.all {
@@ -170,7 +175,8 @@ test "the drawn logs reach every role and every reason" {
 test "the drawn files reach a license's last minute, and the hours in which the clocks change" {
   var at_end = 0, skipped = 0, doubled = 0, across = 0
   for seed in 0..2000 {
-    case = draw_case(seed, :files)
+    var rng = random.new(seed)
+    case = draw_case(edit rng, :files)
     _ = compare(case, :files)
     for past in model(case.deals, case.rows).1 {
       deal = case.deals[past.deal]
@@ -194,7 +200,8 @@ test "the drawn files reach a license's last minute, and the hours in which the 
 test "the drawn take-down hours join periods, meet a license's end, and span a clock change" {
   var joined = 0, cut = 0, across = 0
   for seed in 0..8000 {
-    case = draw_sparse_case(seed, :files)
+    var rng = random.new(seed)
+    case = draw_sparse_case(edit rng, :files)
     _ = compare(case, :files)
     history = model(case.deals, case.rows).1
     for past in history {

@@ -44,7 +44,8 @@ fn draw_deal(edit rng: Rng, id: Int, start: Int, end: Int) -> Deal {
     simulcast_limit: none_or_one_of(edit rng, [0, 1, 60]),
     break_limit: none_or_one_of(edit rng, [0, 55, 600]),
     streaming_days: none_or_one_of(edit rng, [0, 1, 1, 1, 2, 30]).map(days => Size(days)),
-    opener: Opener.all[rng.below(3)],
+    opener: one_of(edit rng, Opener.all),
+    take_down_hours: none_or_one_of(edit rng, [0, 1, 12, 30]).map(hours => Size(hours)),
   }
 }
 
@@ -81,8 +82,8 @@ fn draw_names(edit rng: Rng, rows: [Row], deal_count: Int) -> List<Row> {
 }
 
 // Most cases begin on the day that the clocks change, or a streaming window's length before it.
-pub fn draw_case(seed: Int, source: Source, has_names: Bool = false) -> Case {
-  var rng = random.new(seed), deals = List<Deal>()
+pub fn draw_case(edit rng: Rng, source: Source, has_names: Bool = false) -> Case {
+  var deals = List<Deal>()
   day = one_of(edit rng, [40, 180, spring_day, spring_day, autumn_day, autumn_day])
     - one_of(edit rng, [0, 0, 1, 1, 1, 2, 30])
   origin = midnight(day) + one_of(edit rng, [-2, 0, 3, 3, 22, 22]) * 60
@@ -92,24 +93,13 @@ pub fn draw_case(seed: Int, source: Source, has_names: Bool = false) -> Case {
   }
 
   rows = draw_rows(edit rng, origin)
-  Case {
-    rows: if has_names { draw_names(edit rng, rows, deals.size) } else { rows },
-    deals: draw_take_down_hours(seed, deals),
-  }
-}
-
-fn draw_take_down_hours(seed: Int, deals: [Deal]) -> List<Deal> {
-  var rng = random.stream(seed, 3)
-  deals.map(deal => Deal {
-    ..deal,
-    take_down_hours: none_or_one_of(edit rng, [0, 1, 12, 30]).map(hours => Size(hours)),
-  })
+  Case { deals, rows: if has_names { draw_names(edit rng, rows, deals.size) } else { rows } }
 }
 
 // Its rows are a day or two apart, which leaves gaps between periods for take-down hours to close.
-pub fn draw_sparse_case(seed: Int, source: Source) -> Case {
-  case = draw_case(seed, source)
-  var rng = random.stream(seed, 4), rows = List<Row>()
+pub fn draw_sparse_case(edit rng: Rng, source: Source) -> Case {
+  case = draw_case(edit rng, source)
+  var rows = List<Row>()
   for row in case.rows.first_items(8) {
     gap = one_of(edit rng, [25, 26, 36, 37, 54]) * 60
     start = rows.last().map(last => last.start + gap) else row.start

@@ -1,34 +1,81 @@
 # Broadcast Runs Remaining
 
-A library that folds a broadcaster's transmission log into the runs left under each program license,
-and a small command that drives it. It joins programs that were split by breaking news, recognizes
-simulcasts and free repeats, tracks streaming periods, and tests a proposed schedule or the streaming
-service's listing for breaches.
+A broadcaster buys a series under a license, which allows each episode a limited number of showings.
+This program reads the licenses' contracts and the log of what aired, and tells the rights desk how many
+showings are left. It also works out when each episode may be streamed, and checks a proposed schedule or
+the streaming service's listing for anything that the licenses don't allow. It's a library, with a small
+command that drives it.
 
-## The command
-Build it with `stet build`, and then try the files in example/:
+These words have exact meanings here:
+- A **transmission** is one unbroken stretch of an episode on one channel. It's one row of a log or a
+  schedule.
+- An **airing** is one showing of an episode, which may take several transmissions. News may cut off one
+  *part*, and the *rest* then resumes it after a *break*. Or several channels may carry it at once, in a
+  *simulcast*, which is one airing if the contract says so.
+- A **run** is what a license counts. It's one paid airing, together with any *free repeats* that the
+  contract allows soon afterwards. A transmission that's in no run is *unlicensed*.
 
-    tmp/main left example/contracts.json example/log.csv --today 2027-06-21
-    tmp/main log example/contracts.json example/log.csv
-    tmp/main streaming example/contracts.json example/log.csv
-    tmp/main check example/contracts.json example/log.csv example/schedule.csv
-    tmp/main online example/contracts.json example/log.csv example/online.csv
+## Finding the runs left
+Build the command with `stet build` in the project's top folder. Then give `left` the contracts and the
+log:
 
-`left` lists the runs left for each episode, and then anything that was unlicensed. Unused runs show
-as lapsed once their license has ended. `log` says how each transmission was counted, `streaming`
-lists the streaming periods, and `check` lists a schedule's breaches:
+    $ tmp/main left example/contracts.json example/log.csv --today 2027-06-21
+    series  episode  license  last day    runs  used  left  lapsed
+    Jäätie  1        L-101    2027-06-30     2     2     0       0
+    Jäätie  2        L-101    2027-06-30     2     1     1       0
+    Jäätie  3        L-101    2027-06-30     2     0     2       0
 
+    1 unlicensed:
+    row                start             channel  series  episode  reason
+    example/log.csv:7  2027-01-18 21:00  Teema    Jäätie  3        not a licensed channel
+
+This license bought two runs of each episode. Episode 1 has used both, and episode 2 has one left.
+Episode 3 aired on a channel that the license doesn't cover, which is reported and uses no run.
+
+Unused runs show as lapsed once their license has ended. `--today` gives the day to judge that by, and
+without it the command takes today's date in Finland.
+
+## The other commands
+`log` says how each transmission was counted:
+
+    $ tmp/main log example/contracts.json example/log.csv
+    row                start             channel  series  episode  counted as
+    example/log.csv:2  2027-01-04 21:00  TV1      Jäätie  1        L-101 run 1: new run
+    example/log.csv:3  2027-01-04 21:45  TV1      Jäätie  1        L-101 run 1: resumed
+    example/log.csv:4  2027-01-06 14:00  TV2      Jäätie  1        L-101 run 1: free repeat
+    example/log.csv:5  2027-01-11 21:00  TV1      Jäätie  2        L-101 run 1: new run
+    example/log.csv:6  2027-01-11 21:00  TV2      Jäätie  2        L-101 run 1: simulcast
+    example/log.csv:7  2027-01-18 21:00  Teema    Jäätie  3        UNLICENSED: not a licensed channel
+    example/log.csv:8  2027-06-20 21:00  TV1      Jäätie  1        L-101 run 2: new run
+
+`streaming` says when each episode may be streamed. Under a license with streaming terms, an airing opens
+a *window* of some days. Windows that overlap or touch make one *period*:
+
+    $ tmp/main streaming example/contracts.json example/log.csv
+    series  episode  license  opens             closes
+    Jäätie  1        L-101    2027-01-04 21:00  2027-02-05 14:00
+    Jäätie  1        L-101    2027-06-20 21:00  2027-07-01 00:00
+    Jäätie  2        L-101    2027-01-11 21:00  2027-02-10 21:00
+
+`check` lists a schedule's *breaches*, which are the transmissions that it would make unlicensed:
+
+    $ tmp/main check example/contracts.json example/log.csv example/schedule.csv
     2 breaches:
     row                     start             channel  series  episode  reason
     example/schedule.csv:3  2027-06-23 14:00  TV2      Jäätie  1        no runs left
     example/schedule.csv:5  2027-06-30 23:30  TV1      Jäätie  3        outside the license's dates
 
-It exits with 1 if `left` or `log` finds something unlicensed or `check` or `online` finds a breach,
-with 2 for bad input, and with 3 if the output couldn't be written. An option that's given twice is bad
-input, so to plan with two schedules, put their rows in one file.
+A schedule isn't blamed for what was unlicensed before it. If it takes the run of a later transmission in
+the log, that logged row is the breach.
+
+`online` finds the breaches in the streaming service's listing, as "What's online" shows below.
+
+The command exits with 1 if `left` or `log` finds something unlicensed, as they do above, or if `check` or
+`online` finds a breach. It exits with 2 for bad input, and with 3 if the output couldn't be written. An
+option that's given twice is bad input, so to plan with two schedules, put their rows in one file.
 
 ## The files
-All are UTF-8. Names match whatever their case, but episode `01` isn't episode `1`.
+All the files are UTF-8. Names match whatever their case, but episode `01` isn't episode `1`.
 
 **Contracts** are a JSON list. The first five rows here are required.
 
@@ -79,6 +126,7 @@ example/online.csv:
 
 Its first row passes. The second goes up early and stays too long, and the third has no window:
 
+    $ tmp/main online example/contracts.json example/log.csv example/online.csv
     4 breaches:
     row                   series  episode  from              until             reason
     example/online.csv:3  Jäätie  2        2027-01-11 06:00  2027-01-11 21:00  not aired yet
@@ -173,6 +221,14 @@ isn't that part's rest, though a later row may be.
   cut-off part on the same channel, and the next row there names neither. It can cost a run that would
   otherwise be a free repeat. Naming the rest's license cures it.
 
+## Speed
+A log of 224,000 rows for 20,000 episodes takes one or two seconds and up to 460 MB. With a listing of
+64,000 rows, `online` takes less time than `check`, or with `--schedule` about a third more.
+
+The time for one episode grows with the square of its runs: 5,000 take half a second, and 30,000 take 20
+seconds. **It grows with the episode's channels and repeats too,** so thousands of runs on many channels
+at once, or with many free repeats each, take much longer.
+
 ## The library
 The folder src/ is a package that another project can add. With this project in a folder called runs,
 these steps make a new one beside it:
@@ -219,20 +275,12 @@ fn main() {
 }
 ```
 
-A log of 224,000 rows for 20,000 episodes takes one or two seconds and up to 460 MB. The time for one
-episode grows with the square of its runs: 5,000 take half a second, and 30,000 take 20 seconds.
-It grows with the episode's channels and repeats too.
-With a listing of 64,000 rows, `online` takes less time than `check`, or with `--schedule` about a third
-more.
-
 ## What's proved
 The proofs hold for any licenses, transmissions and listings. They start after the files are read, and
 stop before the reports are printed. They don't cover which spellings are the same name, or the
-moments at which a license starts and ends. They say nothing of a call that panics or runs out of memory.
-Of reading, all that's proved is that the function which reads a time returns a whole second.
-
-A *transmission* is one row of a log or a schedule. An *airing* is one showing, with its resumed parts
-and, under `one_run`, its simultaneous channels. A *run* is a paid airing and its free repeats.
+moments at which a license starts and ends and a window's days run out. They say nothing of a call that
+panics or runs out of memory. Of reading, all that's proved is that the function which reads a time returns
+a whole second.
 
 **Counting runs**
 - Once it's been read, input is refused exactly when it has a double entry: a license that has an episode
@@ -253,8 +301,7 @@ and, under `one_run`, its simultaneous channels. A *run* is a paid airing and it
 - When all is counted, no license has room for anything that's unlicensed. No run was spent on a
   transmission that an earlier run could still take for free.
 
-Which license pays, and the reason given for an unlicensed row, are only tested. The count isn't always
-the smallest possible: see "Which license pays".
+The count isn't always the smallest possible, as "Which license pays" explains.
 
 **Breaks and simulcasts**
 - A transmission is joined to an airing only if it resumes a cut-off part in time, or is a simulcast
@@ -267,14 +314,14 @@ the smallest possible: see "Which license pays".
   before that run's first row has ended. Nor is it that run's free repeat if it goes out along with the
   rest of the paid airing.
 
-To *go out along with* a part, a channel has to start within `simulcast_within_minutes` of it. Being on
-at the same time isn't enough, though one of the airing's channels does have to be on. In these rules, a channel is on during a break if the rest comes in time and
-within the dates. Where two licenses wait for the same rest, that goes for both.
+To *go out along with* a part, a channel has to start within `simulcast_within_minutes` of it, which for a
+rest may be before it. One of the airing's channels also has to be on at that moment, though that alone
+isn't enough. In these rules, a channel is on during a break if the rest comes in time and within the
+dates. Where two licenses wait for the same rest, that goes for both.
 
 **Streaming**
 - Streaming is open exactly during the windows of the airings that `opened_by` names, each followed by
-  its contract's take-down hours, up to the license's end and never past it. The moment at which a
-  window's days run out is only tested, and so is that 0 days give no window.
+  its contract's take-down hours, up to the license's end and never past it.
 - It's never open before the episode has aired under that license, and take-down hours never make a
   period open earlier.
 - Periods of one episode and license never overlap or touch.
@@ -283,40 +330,46 @@ within the dates. Where two licenses wait for the same rest, that goes for both.
 - A schedule's breaches are exactly the transmissions that would be unlicensed once it had aired, and
   weren't before. If it has none, each of its transmissions is in a run.
 - A schedule is counted just as if its rows were added to the end of the log, so a listing gets the same
-  answer either way. That it still does with those rows elsewhere in the log's file is only tested.
+  answer either way.
 
 **Listings**
 - Each moment of a listing's row is either in a streaming period that the row may use, or in exactly
   one of its breaches, and never both. No breach reaches outside its row.
 - A breach's reason is the first that fits, and the breach covers the whole stretch of its row that has
-  that reason. Breaches are in the order that they start. How ties go is only tested.
+  that reason. Breaches are in the order that they start.
 - Nothing passes as online unless the episode has begun to air under a license that the row may use,
   and that license hasn't ended.
 
 ## What's only tested
-Against a slow model, on generated contracts, logs and schedules, both as records and as files, with
-and without named licenses, and with many around a clock change: which license and run is chosen, the
-role and run number that each entry shows, the reasons given, reading each clause, the moments at
-which a license and a streaming window end, that take-down hours change no count, lapsing runs, and
-that a schedule which passed is still licensed when its rows are in the log. So are a listing's breaches
-and their order, with a schedule and with its rows in the log. The model has its own Finnish clock,
-which the calendar is compared with for every hour of 2027.
+Nothing in this section is proved.
 
-Against logs that are built to be one showing on several channels: that they cost what the contract
-says, however the program is split and the channels are named, and that a channel joins a resumed part
-whichever licenses the other parts name. Against programs in up to five parts: what a second channel
-costs, whenever it starts. Against logs whose showings were booked under overlapping licenses: that
-each is paid for and streamed under the one that it names.
+**A slow model** in src/model/ is compared with the library on generated contracts, logs, schedules and
+listings. They come as records and as files, with and without named licenses, and many are around a clock
+change. The comparisons test these things:
+- The right license and run pay for each transmission, and `log`'s list has the right role and run number.
+- An unlicensed row gets the right reason, and unused runs lapse on the right day.
+- Each clause of a contract is read, and take-down hours change no count.
+- A license starts and ends at the right moment, and so do a window's days. No days give no window. The
+  model has its own Finnish clock, which the calendar is compared with for every hour of 2027.
+- A schedule that passed is still licensed when its rows are anywhere in the log's file, and a listing gets
+  the same answer with those rows elsewhere than at its end.
+- A listing's breaches that start together are in the order of their rows.
 
-Against generated cells, with awkward notes and headings: that each separator gives the same answer.
-Against generated logs with fractions of a second: that those are dropped, and that a listing which copies
-the periods that `streaming` prints has no breaches.
+**Generated files and logs whose answer is known** test these:
+- One showing on several channels costs what the contract says, however the program is split and the
+  channels are named. A channel joins a resumed part whichever licenses the other parts name.
+- A second channel costs what it should, whenever it starts during or after a program in up to five parts.
+- Showings that were booked under overlapping licenses are each paid for and streamed under the one named.
+- Each separator gives the same answer, even with awkward notes and headings.
+- Fractions of a second are dropped, and a listing that copies the periods which `streaming` prints has no
+  breaches.
 
-By examples: other years, that 9999-12-31 is the last day which means no end, huge numbers of days or
-hours, refusing bad files, matching names, what a refusal says, the printed reports, the exit codes,
-`--schedule`, options that are given twice and the default for `--today`. A script follows the steps for
-the library from a new project.
+**Examples** test the rest. For input, they cover refusing bad files, what a refusal says, matching names,
+other years, huge numbers of days or hours, and that 9999-12-31 is the last day which means no end. For the
+command, they cover the printed reports, the exit codes 0, 1 and 2, `--schedule`, options that are given
+twice and the default for `--today`. The scripts in test/ run a large catalog, run the commands on this
+page, and follow its steps for the library from a new project.
 
 ## What's checked at run time
-That a period, a listing's row or a breach ends after it starts, and that a contract has episodes,
-channels and its days in order.
+The program checks that each period, listing's row and breach ends after it starts, and that each contract
+has episodes, channels and its days in order.

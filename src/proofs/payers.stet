@@ -13,6 +13,7 @@ internal proof fn idle_accounts_stay_in_step(log: [Transmission], at: Int) {
       account.is_in_step(log, at + 1)
     }
   } by {
+    // There's a lemma for each half of being in step.
     still_matches_past(account, log, at)
     still_foresees_rests(account, log, at)
   }

@@ -243,7 +243,7 @@ proof fn run_grows(before: Run, after: Run, turn: Turn, coming: [Transmission]) 
 
   prove every i, airing in after.airings { airing_foresees(airing, coming, turn.terms) } by {
     if i == before.airings.size {
-      airing_opens(airing, turn, coming)
+      airing_opens(airing, turn, coming)  // It's a free repeat.
     } else if airing == before.airings[i] {
       airing_waits(airing, airing, Turn { ..turn, rest: none }, coming)
     } else {
